@@ -1,0 +1,22 @@
+# Notes
+
+## Open questions about the spec
+- **Can a saved result be lost?** The spec doesn't say where a cut-off computer saves. We take a
+  save to be permanent, even if that computer never comes back. If results could die with their
+  computer, a completion record would no longer be a reason to stop.
+- **Does a stopped computer go silent?** We say no. It renders nothing more, but it still sends its
+  records while it can hear a peer that's working. Otherwise a peer that was cut off at the end
+  would redo everything that it had missed.
+- **Is a map that a peer is rendering part of the remaining list?** We say no, for as long as that
+  peer can be heard. It comes back to the list if the peer goes quiet.
+
+## Rules that must always hold
+1. No computer stops while any map lacks a saved result.
+2. No computer starts a map that it knows is finished.
+3. Peers with the same membership and remaining list divide it identically. Each remaining map goes
+   to exactly one of them, and their shares differ by at most one.
+4. If even one computer stays alive, every map gets finished, and every survivor stops.
+5. With no crashes and a perfect network, no effort is duplicated.
+6. The report is true: each tick of rendering is counted once, as useful, duplicated or lost.
+7. The comparison is fair: every strategy meets the same maps, crashes and splits, and the same
+   command always prints the same report.
