@@ -1,0 +1,79 @@
+// How peers divide the remaining maps, with no leader and no negotiation.
+import bitset { BitSet }
+import ./ordering { ComputerId, MapId, Orders }
+
+// Returns a share for each member, by a draft: the members take turns, and each takes the first
+// map in its own order that's left. So a share stays close to its owner's order, and a group keeps
+// whatever distance those orders give it from the groups that it can't reach.
+//
+// It isn't told who is asking, so every peer that passes the same arguments gets the same answer.
+pub fn divide(orders: Orders, members: [ComputerId], remaining: [MapId]) -> List<List<MapId>> {
+  require members.size > 0 and members.all(member => member < orders.by_computer.size)
+  claim result.size == members.size
+
+  // Each remaining map is dealt exactly once, and nothing else is dealt.
+  claim every map in 0..orders.maps { times_dealt(result, map) == Int(remaining.has(map)) }
+  claim every share in result {
+    every map in share { map < orders.maps and remaining.has(map) }
+  }
+
+  // Shares differ by at most one.
+  claim every a in result {
+    every b in result { a.size <= b.size + 1 }
+  }
+
+  var shares = List.filled(members.size, List<MapId>())
+  var cursors: List<Size> = List.filled(members.size, 0)
+  var left = BitSet.of(remaining), seat = 0
+  spec var rounds = 0
+  loop {
+    invariant 0 <= seat < members.size and shares.size == members.size
+    invariant every at, share in shares { share.size == rounds + Int(at < seat) }
+    invariant every map in 0..orders.maps {
+      times_dealt(shares, map) + Int(left.has(map)) == Int(remaining.has(map))
+    }
+
+    invariant every share in shares {
+      every map in share { map < orders.maps and remaining.has(map) }
+    }
+
+    invariant cursors.size == members.size
+      and every at, cursor in cursors { none_left(orders.by_computer[members[at]], cursor, left) }
+
+    map = next_left(orders.by_computer[members[seat]], edit cursors[seat], left) else return shares
+    left.remove(map)
+    shares[seat].push(map)
+    seat += 1
+    if seat == members.size {
+      seat = 0
+      spec rounds += 1
+    }
+  }
+}
+
+pub spec fn times_dealt(shares: [List<MapId>], map: Int) -> Int {
+  shares.sum(share => share.count(each => each == map))
+}
+
+// Moves the cursor to the first map in `order` that's left. No map is ever put back, so the cursor
+// never has to go backward.
+fn next_left(order: [MapId], edit cursor: Size, left: BitSet) -> MapId? {
+  proved require none_left(order, cursor, left)
+  claim none_left(order, cursor, left)
+  claim if result is some(map) { left.has(map) and order.has(map) } else { cursor >= order.size }
+
+  while cursor < order.size {
+    invariant none_left(order, cursor, left)
+
+    if left.has(order[cursor]) { return order[cursor] }
+    cursor += 1
+  }
+
+  none
+}
+
+spec fn none_left(order: [MapId], cursor: Int, left: BitSet) -> Bool {
+  every at, map in order {
+    if at < cursor { not left.has(map) }
+  }
+}
