@@ -1,0 +1,152 @@
+// The rules that every computer follows. A computer sees nothing but the reports that reach it.
+//
+// In each tick, whatever drives it calls `hear` for each report that has arrived, `record_saved` if
+// a render has been saved, and then `tick`. Last, it sends `report` to every other computer.
+import bitset { BitSet }
+import ./division { divide }
+import ./ordering { ComputerId, MapId, Orders }
+
+// A peer that has been silent for this many ticks counts as unreachable. A computer also listens
+// for this long after it boots, so that it doesn't start work as if it were alone.
+const patience = 5
+
+pub type Activity = idle | rendering(MapId) | stopped
+
+// The only message. It carries all of the sender's records, so one that's lost needs no retry.
+pub data Report { from: ComputerId, finished: BitSet, activity: Activity }
+
+// A map to start, with the sizes of the division that it came from.
+pub data Pick { map: MapId, share: Size, remaining: Size, members: Size }
+pub type Decision = carry_on | start(Pick) | stop
+
+type Peer { activity: Activity, heard_at: Int }
+
+pub type Computer {
+  pub readonly id: ComputerId,
+  pub readonly orders: Frozen<Orders>,
+  pub readonly finished: BitSet,  // The completion records, which are on disk and survive a crash.
+  pub readonly activity: Activity = :idle,
+  peers: List<Peer?>,  // The latest news of each computer, by id.
+  uptime: Int = 0,
+}
+  claim @id < @peers.size and @peers.size == @orders.by_computer.size
+
+  // A computer stops only when it knows that every map has a saved result.
+  claim if @activity is :stopped {
+    every map in 0..@orders.maps { @finished.has(map) }
+  }
+
+  // It never works on a map that it knows is finished.
+  claim if @activity is :rendering(map) { map < @orders.maps and not @finished.has(map) }
+
+pub fn Computer.new(id: ComputerId, orders: Frozen<Orders>) -> Computer {
+  require id < orders.by_computer.size
+
+  Computer { id, orders, finished: BitSet.new(), peers: List.filled(orders.by_computer.size, none) }
+}
+
+// Takes in a peer's records, and drops the current render if they show that it isn't needed.
+pub fn Computer.hear(edit self, report: Report) {
+  claim every map: Int {
+    @finished.has(map) == ((old @finished).has(map) or report.finished.has(map))
+  }
+
+  @finished.add_all(report.finished)
+  @peers[report.from] = Peer { activity: report.activity, heard_at: @uptime }
+  if @activity is :rendering(map) and @finished.has(map) { @activity = :idle }
+}
+
+// Call this only after the result is saved. Other computers will stop on the strength of it.
+pub fn Computer.record_saved(edit self, map: MapId) {
+  require @activity == :rendering(map)
+  claim every other: Int {
+    @finished.has(other) == (other == map or (old @finished).has(other))
+  }
+
+  @finished.add(map)
+  @activity = :idle
+}
+
+// Loses the render in progress and all news of peers, but no records.
+pub fn Computer.crash(edit self) {
+  claim identical(@finished, old @finished)
+
+  if @activity is :rendering(_) { @activity = :idle }
+  for edit peer in @peers { peer = none }
+  @uptime = 0
+}
+
+pub fn Computer.tick(edit self) -> Decision {
+  claim identical(@finished, old @finished)
+  claim match result {
+    :carry_on => @activity == old @activity
+    :start(pick) => @activity == :rendering(pick.map) and not @finished.has(pick.map)
+    :stop => @activity is :stopped
+  }
+
+  // A free computer that knows that every map is saved does stop.
+  claim if (old @activity) is :idle and (every map in 0..@orders.maps { @finished.has(map) }) {
+    result is :stop
+  }
+
+  @uptime += 1
+  for edit peer in @peers {
+    if peer is some(news) and @uptime - news.heard_at > patience { peer = none }
+  }
+
+  if @activity is not :idle { return :carry_on }
+  if @finished.complement(@orders.maps).is_empty() {
+    @activity = :stopped
+    return :stop
+  }
+
+  if @uptime <= patience { return :carry_on }
+  pick = @pick() else return :carry_on
+  @activity = :rendering(pick.map)
+  :start(pick)
+}
+
+// Returns the first map of this computer's share, or none if the share is empty. Dividing again
+// for each map lets a fast computer relieve a slow one, and leaves no old plan to go stale.
+fn Computer.pick(self) -> Pick? {
+  claim if result is some(pick) { pick.map < @orders.maps and not @finished.has(pick.map) }
+
+  members = @members()
+  remaining = @remaining()
+  seat = members.find(@id) else panic("a computer is always one of its own members")
+  share = divide(@orders, members, remaining)[seat]
+  map = try share.first()
+  Pick { map, share: share.size, remaining: remaining.size, members: members.size }
+}
+
+// Returns this computer and the peers that it can hear, in order of id.
+fn Computer.members(self) -> List<ComputerId> {
+  List.filled_by(@peers.size, id => Size(id)).filter(id => id == @id or @peers[id] is not none)
+}
+
+// Returns the maps that aren't known to be finished, and that no peer is rendering. A map drops out
+// when it's started and not when it's saved, so peers agree on this list even in the tick when only
+// one of them knows of the save. That's why a healthy network duplicates nothing.
+fn Computer.remaining(self) -> List<MapId> {
+  claim every map in result { not @finished.has(map) }
+
+  var remaining = @finished.complement(@orders.maps)
+  for peer in @peers {
+    invariant every map: Int {
+      if remaining.has(map) { not @finished.has(map) }
+    }
+
+    if peer?.activity is some(:rendering(map)) { remaining.remove(map) }
+  }
+
+  remaining.list()
+}
+
+// Returns what to tell the others. A stopped computer speaks only while a peer still needs it.
+pub fn Computer.report(self) -> Report? {
+  claim if result is some(report) { identical(report.finished, @finished) }
+
+  is_needed = @peers.any(peer => peer is some(news) and news.activity is not :stopped)
+  if @activity is :stopped and not is_needed { return none }
+  Report { from: @id, finished: @finished, activity: @activity }
+}

@@ -1,0 +1,81 @@
+// Returns one of three computers that share four maps, as it boots.
+fn booted(id: ComputerId) -> Computer { Computer.new(id, Frozen.of(Orders.new(:same, 4, 3, 1))) }
+
+// The same, when it has listened for long enough to start work.
+fn ready(id: ComputerId) -> Computer {
+  var computer = booted(id)
+  for _ in 0..patience { expect computer.tick() == :carry_on }
+  computer
+}
+
+fn news(from: ComputerId, finished: [MapId], activity: Activity = :idle) -> Report {
+  Report { from, finished: BitSet.of(finished), activity }
+}
+
+test "a computer that's alone renders every map, and only then stops" {
+  var computer = ready(1)
+  for map in 0..4 {
+    expect computer.tick() == :start(Pick { map, share: 4 - map, remaining: 4 - map, members: 1 })
+    expect computer.tick() == :carry_on
+    computer.record_saved(map)
+  }
+
+  expect computer.tick() == :stop
+}
+
+test "it skips maps that are finished or being rendered, and takes its share of the rest" {
+  var computer = ready(1)
+  computer.hear(news(0, [0], :rendering(1)))
+  expect computer.tick() == :start(Pick { map: 3, share: 1, remaining: 2, members: 2 })
+}
+
+test "peers agree on the members and what remains, whatever order their news came in" {
+  var first = ready(0), last = ready(2)
+  first.hear(news(2, []))
+  first.hear(news(1, [2]))
+  last.hear(news(1, [2]))
+  last.hear(news(0, []))
+  expect first.members() == [0, 1, 2] and last.members() == [0, 1, 2]
+  expect first.remaining() == [0, 1, 3] and last.remaining() == [0, 1, 3]
+  expect first.tick() == :start(Pick { map: 0, share: 1, remaining: 3, members: 3 })
+  expect last.tick() == :start(Pick { map: 3, share: 1, remaining: 3, members: 3 })
+}
+
+test "it waits for a peer that has the last map, and takes over if the peer goes quiet" {
+  var computer = ready(1)
+  computer.hear(news(0, [0, 1, 2], each(Activity.idle, Activity.rendering(3))))
+  for _ in 0..patience { expect computer.tick() == :carry_on }
+  expect computer.tick() == :start(Pick { map: 3, share: 1, remaining: 1, members: 1 })
+}
+
+test "it drops a render when it hears that the map is finished" {
+  var computer = ready(0)
+  expect computer.tick() is :start(Pick { map: 0, .. })
+  computer.hear(news(1, [1]))
+  expect computer.activity == :rendering(0)
+  computer.hear(news(1, [0]))
+  expect computer.tick() is :start(Pick { map: 2, .. })
+}
+
+test "a crash loses the render and the peers, and keeps the records" {
+  var computer = ready(0)
+  computer.hear(news(1, [0]))
+  expect computer.tick() is :start(Pick { map: 1, .. })
+  computer.crash()
+  for _ in 0..patience { expect computer.tick() == :carry_on }
+  expect computer.tick() == :start(Pick { map: 1, share: 3, remaining: 3, members: 1 })
+}
+
+test "a stopped computer answers a working peer, and otherwise stays quiet" {
+  var computer = booted(0)
+  computer.hear(news(1, [0, 1, 2, 3], :stopped))
+  expect computer.tick() == :stop
+  expect computer.report() is none
+
+  computer.hear(news(2, []))
+  expect computer.tick() == :carry_on
+  expect computer.report()?.finished.list() == [0, 1, 2, 3]
+
+  for _ in 0..patience { _ = computer.tick() }
+  expect computer.report() is none
+}
