@@ -1,0 +1,131 @@
+// The crashes and network splits that a run has to get through.
+import ./ordering { ComputerId }
+
+pub type Tick = Size
+
+// The ticks from `from` up to but not including `until`, or forever if that's none.
+pub data Span { from: Tick, until: Tick? }
+
+pub data Crash { computer: ComputerId, span: Span }
+pub data Split { sides: Sides, span: Span }
+
+pub type Sides =
+  | all_alone
+  | groups(List<List<ComputerId>>)  // The computers that aren't named make up one more group.
+
+pub data Faults { crashes: List<Crash> = [], splits: List<Split> = [] }
+
+fn Span.has(self, tick: Int) -> Bool {
+  @from <= tick and (@until is none or @until is some(end) and tick < end)
+}
+
+fn Sides.separates(self, a: ComputerId, b: ComputerId) -> Bool {
+  match self {
+    :all_alone => a != b
+    :groups(groups) => groups.any(group => group.has(a) != group.has(b))
+  }
+}
+
+pub fn Faults.is_down(self, computer: ComputerId, tick: Int) -> Bool {
+  @crashes.any(crash => crash.computer == computer and crash.span.has(tick))
+}
+
+pub fn Faults.is_down_for_good(self, computer: ComputerId, tick: Int) -> Bool {
+  @crashes.any(
+    crash => crash.computer == computer and crash.span.has(tick) and crash.span.until is none
+  )
+}
+
+// Where splits overlap in time, any one of them is enough to keep two computers apart.
+pub fn Faults.separates(self, a: ComputerId, b: ComputerId, tick: Int) -> Bool {
+  @splits.any(split => split.span.has(tick) and split.sides.separates(a, b))
+}
+
+// Returns the first tick after this one in which a crash begins or ends.
+pub fn Faults.next_crash_or_restart(self, tick: Int) -> Tick? {
+  @crashes
+    .filter_map(crash => if crash.span.from > tick { crash.span.from } else { crash.span.until })
+    .filter(change => change > tick)
+    .min()
+}
+
+// Returns a computer that a fault names, but that an office of this size doesn't have.
+pub fn Faults.unknown_computer(self, computers: Size) -> ComputerId? {
+  named = @crashes.map(crash => crash.computer) + @splits.flat_map(split => split.sides.named())
+  named.first_where(computer => computer >= computers)
+}
+
+fn Sides.named(self) -> List<ComputerId> {
+  match self {
+    :all_alone => []
+    :groups(groups) => groups.flat_map(group => group)
+  }
+}
+
+// The notation of the command line, as in 3@40, 3@40-90, 0,1/2,3@10-200 and all@0-50.
+
+Span is Shown {
+  fn text(self) -> Text {
+    if @until is some(end) { "{@from}-{end}" } else { "{@from}" }
+  }
+}
+
+Sides is Shown {
+  fn text(self) -> Text {
+    :groups(groups) = self else return "all"
+    groups.map(group => group.map(computer => "{computer}").join(",")).join("/")
+  }
+}
+
+pub Crash is Shown {
+  fn text(self) -> Text { "{@computer}@{@span}" }
+}
+
+pub Split is Shown {
+  fn text(self) -> Text { "{@sides}@{@span}" }
+}
+
+pub Crash is FromText {
+  misfit = "must be like 3@40 or 3@40-90, and end after it begins"
+
+  fn read(text: Str) -> Crash? {
+    (computer, span) = text.cut('@')
+    Crash { computer: try read_number(computer), span: try read_span(try span) }
+  }
+}
+
+pub Split is FromText {
+  misfit = "must be like 0,1/2,3@10-200 or all@10, name no computer twice, and end after it begins"
+
+  fn read(text: Str) -> Split? {
+    (sides, span) = text.cut('@')
+    Split { sides: try read_sides(sides), span: try read_span(try span) }
+  }
+}
+
+fn read_number(text: Str) -> Size? { Size.of(try text.parse_digits(10)) }
+
+fn read_span(text: Str) -> Span? {
+  (first, rest) = text.cut('-')
+  from = try read_number(first)
+  last = rest else return Span { from, until: none }
+  until = try read_number(last)
+  if from < until { Span { from, until } } else { none }
+}
+
+fn read_sides(text: Str) -> Sides? {
+  if text == "all" { return :all_alone }
+  var groups = List<List<ComputerId>>(), named = Set<ComputerId>()
+  for part in text.split('/') {
+    var group = List<ComputerId>()
+    for word in part.split(',') {
+      computer = try read_number(word)
+      if not named.add(computer) { return none }
+      group.push(computer)
+    }
+
+    groups.push(group)
+  }
+
+  :groups(groups)
+}
