@@ -4,6 +4,7 @@ import random
 
 pub table Purpose | stream: Int {
   network         | -1
+  render_times    | -2
 }
 
 pub fn generator(seed: Int, purpose: Purpose) -> random.Rng { random.stream(seed, purpose.stream) }

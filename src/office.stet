@@ -1,0 +1,153 @@
+// Drives the computers through a scenario, a tick at a time, and logs what they do. The office
+// stands for the physical world: it renders, saves, crashes and carries messages, and it makes no
+// decision for any computer.
+import bitset { BitSet }
+import ./computer { Computer, Pick }
+import ./faults { Faults }
+import ./network { Envelope, Links, Network }
+import ./ordering { ComputerId, MapId, Orders, Strategy }
+import ./seeds
+
+const min_render_ticks = 5
+const max_render_ticks = 15
+
+pub data Scenario {
+  maps: Size,
+  computers: Size,
+  faults: Faults = Faults {},
+  links: Links = Links {},
+  seed: Int = 1,
+}
+
+// How a render ends.
+pub type Outcome =
+  | saved        // It's the map's first saved result.
+  | saved_again  // Another computer had saved the map already.
+  | dropped      // The computer heard partway through that the map was finished.
+  | lost         // The computer crashed.
+
+pub type Action =
+  | started(Pick)
+  | ended(map: MapId, ticks: Int, outcome: Outcome)
+  | crashed
+  | restarted
+  | stopped
+
+pub data Event { tick: Int, computer: ComputerId, action: Action }
+
+type Desk { computer: Computer, is_down: Bool = false, started_at: Int = 0 }
+
+type Office {
+  faults: Faults,
+  render_ticks: List<Int>,  // By map.
+  desks: List<Desk>,
+  network: Network,
+  saved: BitSet = BitSet.new(),  // The maps that really have a result, which no computer can see.
+  events: List<Event> = [],
+  now: Int = 0,
+}
+
+// Runs until each computer has stopped or is down for good.
+pub fn run(scenario: Scenario, strategy: Strategy) -> List<Event> {
+  var office = Office.new(scenario, strategy)
+  loop {
+    is_quiet = office.step()
+    if office.is_over() { return office.events }
+    office.now = if is_quiet { office.next_disturbance() } else { office.now + 1 }
+  }
+}
+
+// Returns how long each map takes, which is the same on every computer.
+fn render_ticks_of(scenario: Scenario) -> List<Int> {
+  var rng = seeds.generator(scenario.seed, :render_times)
+  List.filled_by(scenario.maps, _ => rng.between(min_render_ticks, max_render_ticks))
+}
+
+fn Office.new(scenario: Scenario, strategy: Strategy) -> Office {
+  orders = Frozen.of(Orders.new(strategy, scenario.maps, scenario.computers, scenario.seed))
+  Office {
+    faults: scenario.faults,
+    render_ticks: render_ticks_of(scenario),
+    desks: List.filled_by(scenario.computers, id => Desk { computer: Computer.new(id, orders) }),
+    network: Network.new(scenario.computers, scenario.links, scenario.seed),
+  }
+}
+
+fn Office.is_over(self) -> Bool {
+  @desks.all(desk => {
+    desk.computer.activity is :stopped or @faults.is_down_for_good(desk.computer.id, @now)
+  })
+}
+
+// Plays one tick, and returns true if no computer had anything to say.
+fn Office.step(edit self) -> Bool {
+  for id in 0..@desks.size { @apply_crashes(id) }
+  for envelope in @network.deliver(@faults, @now) { @receive(envelope) }
+
+  var is_quiet = true
+  for id in 0..@desks.size {
+    if @desks[id].is_down { continue }
+    @save_if_rendered(id)
+    @decide(id)
+    report = @desks[id].computer.report() else continue
+    @network.broadcast(report, @faults, @now)
+    is_quiet = false
+  }
+
+  is_quiet
+}
+
+// When no computer has anything to say, nothing changes until a message arrives or a computer goes
+// down or comes back. Skipping to that tick makes an outage of any length quick to simulate.
+fn Office.next_disturbance(self) -> Int {
+  change =
+    @faults.next_crash_or_restart(@now) else panic("a quiet run waits for a computer that's down")
+  min(change, @network.next_arrival() else change)
+}
+
+fn Office.apply_crashes(edit self, id: ComputerId) {
+  is_down = @faults.is_down(id, @now)
+  if is_down == @desks[id].is_down { return }
+  @desks[id].is_down = is_down
+  @log(id, if is_down { :crashed } else { :restarted })
+  if not is_down { return }
+  if @desks[id].computer.activity is :rendering(map) { @log_end(id, map, :lost) }
+  @desks[id].computer.crash()
+}
+
+fn Office.receive(edit self, envelope: Envelope) {
+  edit desk = @desks[envelope.to]
+  if desk.is_down { return }
+  before = desk.computer.activity
+  desk.computer.hear(envelope.report)
+  if before is :rendering(map) and desk.computer.activity != before {
+    @log_end(envelope.to, map, :dropped)
+  }
+}
+
+fn Office.save_if_rendered(edit self, id: ComputerId) {
+  :rendering(map) = @desks[id].computer.activity else return
+  if @now - @desks[id].started_at < @render_ticks[map] { return }
+  is_first = @saved.add(map)
+  @desks[id].computer.record_saved(map)
+  @log_end(id, map, if is_first { :saved } else { :saved_again })
+}
+
+fn Office.decide(edit self, id: ComputerId) {
+  match @desks[id].computer.tick() {
+    :carry_on => {}
+    :start(pick) => {
+      @desks[id].started_at = @now
+      @log(id, :started(pick))
+    }
+    :stop => @log(id, :stopped)
+  }
+}
+
+fn Office.log_end(edit self, id: ComputerId, map: MapId, outcome: Outcome) {
+  @log(id, :ended(map, @now - @desks[id].started_at, outcome))
+}
+
+fn Office.log(edit self, id: ComputerId, action: Action) {
+  @events.push(Event { tick: @now, computer: id, action })
+}

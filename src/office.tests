@@ -1,0 +1,133 @@
+import ./faults { Crash, Span, Split }
+import ./helpers { faults_of }
+
+fn outcomes(events: [Event], wanted: Outcome) -> Int {
+  events.count(event => event.action is :ended(_, _, outcome) and outcome == wanted)
+}
+
+fn stops(events: [Event]) -> List<ComputerId> {
+  events.filter(event => event.action is :stopped).map(event => event.computer).sorted()
+}
+
+test "computers that never meet each render everything" {
+  events = run(
+    Scenario { maps: 10, computers: 3, faults: faults_of(splits: ["all@0"]) },
+    each(Strategy.all),
+  )
+  expect outcomes(events, :saved) == 10 and outcomes(events, :saved_again) == 20
+  expect stops(events) == [0, 1, 2]
+}
+
+test "the survivor takes over the map of a computer that died" {
+  events = run(Scenario { maps: 2, computers: 2, faults: faults_of(crashes: ["0@7"]) }, :same)
+  expect events.has(Event { tick: 7, computer: 0, action: :ended(0, 2, :lost) })
+  expect outcomes(events, :saved) == 2 and stops(events) == [1]
+}
+
+test "if every computer dies, the run ends and nobody claims to be done" {
+  events =
+    run(Scenario { maps: 50, computers: 2, faults: faults_of(crashes: ["0@30", "1@0"]) }, :same)
+  expect 0 < outcomes(events, :saved) < 50 and stops(events) == []
+}
+
+test "a computer that comes back ages later learns from a stopped peer, and renders nothing" {
+  faults = faults_of(crashes: ["1@0-1000000000000000"])
+  events = run(Scenario { maps: 5, computers: 2, faults }, :same)
+  expect events.filter(event => event.computer == 1) == [
+    Event { tick: 0, computer: 1, action: :crashed },
+    Event { tick: 1_000_000_000_000_000, computer: 1, action: :restarted },
+    Event { tick: 1_000_000_000_000_002, computer: 1, action: :stopped },
+  ]
+}
+
+test "with no maps, everyone stops at once" {
+  expect run(Scenario { maps: 0, computers: 1 }, each(Strategy.all))
+    == [Event { tick: 0, computer: 0, action: :stopped }]
+}
+
+type FewMaps = Int where 0 <= it <= 70
+type FewComputers = Int where 1 <= it <= 6
+
+test "a healthy office renders each map exactly once" (
+  strategy: Strategy,
+  maps: FewMaps,
+  computers: FewComputers,
+  seed: Int,
+) {
+  events = run(Scenario { maps, computers, seed }, strategy)
+  expect events.count(event => event.action is :started(_)) == maps
+  expect outcomes(events, :saved) == maps and stops(events).size == computers
+}
+
+// A crash or a split, in a form that fits an office of any size.
+data Mishap { kind: MishapKind, from: u8, length: u8? }
+type MishapKind = crash(computer: u8) | split(side_bits: u8) | all_alone
+
+fn faults_from(mishaps: [Mishap], computers: Size) -> Faults {
+  var faults = Faults {}
+  for mishap in mishaps {
+    span = Span {
+      from: mishap.from,
+      until: mishap.length.map(length => Size(Int(mishap.from) + 1 + length)),
+    }
+
+    match mishap.kind {
+      :crash(computer) => faults.crashes.push(Crash { computer: computer % computers, span })
+      :split(bits) => {
+        side = List.filled_by(computers, id => Size(id)).filter(id => (Int(bits) >> id) % 2 == 1)
+        faults.splits.push(Split { sides: :groups([side]), span })
+      }
+      :all_alone => faults.splits.push(Split { sides: :all_alone, span })
+    }
+  }
+
+  faults
+}
+
+// Checks a run from its log alone, without asking any computer what it knows.
+fn audit(scenario: Scenario, events: [Event]) {
+  render_ticks = render_ticks_of(scenario)
+  var saved = Set<MapId>(), saved_by = Set<(ComputerId, MapId)>(), stopped = Set<ComputerId>()
+  var renders = Map<ComputerId, (MapId, Int)>()
+  for Event { tick, computer, action } in events {
+    is_down = scenario.faults.is_down(computer, tick)
+    match action {
+      :started(pick) => {
+        expect not is_down and not stopped.has(computer) and not renders.has(computer)
+        expect not saved_by.has((computer, pick.map))
+        renders[computer] = (pick.map, tick)
+      }
+      :ended(map, ticks, outcome) => {
+        expect renders.swap_remove(computer) == (map, tick - ticks)
+        expect is_down == (outcome is :lost) and ticks <= render_ticks[map]
+        if outcome is :saved_again | :dropped { expect saved.has(map) }
+        if outcome is :saved { expect saved.add(map) }
+        if outcome is :saved | :saved_again {
+          expect ticks == render_ticks[map]
+          saved_by.add((computer, map))
+        }
+      }
+      :crashed => expect is_down
+      :restarted => expect not is_down
+      :stopped => expect not is_down and saved.size == scenario.maps and stopped.add(computer)
+    }
+  }
+
+  expect renders.is_empty()
+  for id in 0..scenario.computers {
+    dies = scenario.faults.crashes.any(crash => crash.computer == id and crash.span.until is none)
+    expect dies or stopped.has(id)
+  }
+}
+
+test "whatever fails, nobody stops early and every survivor sees the job through" (
+  strategy: Strategy,
+  maps: FewMaps,
+  computers: FewComputers,
+  mishaps: List<Mishap>,
+  links: Links,
+  seed: Int,
+) {
+  scenario = Scenario { maps, computers, faults: faults_from(mishaps, computers), links, seed }
+  audit(scenario, run(scenario, strategy))
+}
