@@ -5,7 +5,7 @@ import ./faults { Faults }
 import ./ordering { ComputerId }
 import ./seeds
 
-pub type Delay = Size where it >= 1, "must be at least 1"
+pub type Delay = Int where 1 <= it <= 1 << 56  // Any Tick but 0.
 pub type Percent = Int where 0 <= it <= 100
 
 // Each message takes from 1 to `max_delay` ticks, unless it's lost.

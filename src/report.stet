@@ -1,0 +1,55 @@
+// The text that the command prints.
+import unicode
+import ./office { Scenario }
+import ./ordering { Strategy }
+import ./tally { Tally }
+
+pub data Row { strategy: Strategy, tally: Tally }
+
+// Describes a scenario, with each fault written as the option that would repeat it.
+pub fn heading(scenario: Scenario) -> Text {
+  var text = "{scenario.maps.with_noun("map", "maps")}, "
+  text.add("{scenario.computers.with_noun("computer", "computers")}, seed {scenario.seed}, ")
+  text.add("delay up to {scenario.links.max_delay}, loss {scenario.links.loss}%\n")
+  for crash in scenario.faults.crashes { text.add("  --crash {crash}\n") }
+  for split in scenario.faults.splits { text.add("  --split {split}\n") }
+  text
+}
+
+pub fn comparison(scenario: Scenario, rows: [Row]) -> Text {
+  titles: List<Text> = [
+    "strategy", "finished", "duplicates", "duplicated ticks", "overhead", "lost ticks", "done at",
+    "stopped",
+  ]
+
+  unicode.format_table([titles] + rows.map(row => cells(scenario, row)), [
+    :left,
+    :right,
+    :right,
+    :right,
+    :right,
+    :right,
+    :right,
+    :right,
+  ])
+}
+
+fn cells(scenario: Scenario, row: Row) -> List<Text> {
+  tally = row.tally
+  [
+    row.strategy.name,
+    "{tally.finished}/{scenario.maps}",
+    "{tally.duplicates}",
+    "{tally.duplicated_ticks}",
+    overhead(tally),
+    "{tally.lost_ticks}",
+    if tally.finished < scenario.maps { "never" } else { "{tally.last_save else 0}" },
+    "{tally.stopped}/{scenario.computers}",
+  ]
+}
+
+// Returns the duplicated effort as a percentage of the useful effort.
+fn overhead(tally: Tally) -> Text {
+  if tally.useful_ticks == 0 { return "-" }
+  "{(100.0 * F64(tally.duplicated_ticks) / F64(tally.useful_ticks)).to_fixed(1)}%"
+}
