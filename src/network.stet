@@ -1,4 +1,5 @@
 // A simulated network, which delays, reorders and loses reports, but never alters one.
+import bitset { BitSet }
 import random
 import ./computer { Report }
 import ./faults { Faults }
@@ -17,7 +18,20 @@ pub type Network {
   computers: Size,
   links: Links,
   rng: random.Rng,
-  in_flight: Map<Int, List<Envelope>> = Map(),  // By the tick of arrival.
+  pub readonly in_flight: Map<Int, List<Envelope>> = Map(),  // By the tick of arrival.
+}
+
+// Every completion record that's on its way is of one of these maps.
+pub spec fn Network.carries_only(self, maps: BitSet) -> Bool {
+  every _, batch in @in_flight {
+    every envelope in batch { is_subset(envelope.report.finished, maps) }
+  }
+}
+
+pub spec fn is_subset(part: BitSet, whole: BitSet) -> Bool {
+  every map: Int {
+    if part.has(map) { whole.has(map) }
+  }
 }
 
 pub fn Network.new(computers: Size, links: Links, seed: Int) -> Network {
@@ -26,6 +40,12 @@ pub fn Network.new(computers: Size, links: Links, seed: Int) -> Network {
 
 // Sends a report to each other computer that isn't cut off from its sender.
 pub fn Network.broadcast(edit self, take report: Report, faults: Faults, now: Int) {
+  claim every maps: BitSet {
+    if (old self).carries_only(maps) and is_subset((old report).finished, maps) {
+      @carries_only(maps)
+    }
+  }
+
   sent = Frozen.of(report)
   for to in 0..@computers {
     if to == sent.from or faults.separates(sent.from, to, now) { continue }
@@ -38,6 +58,12 @@ pub fn Network.broadcast(edit self, take report: Report, faults: Faults, now: In
 // Removes and returns the messages that arrive in this tick. A split that began while one was on
 // its way still stops it.
 pub fn Network.deliver(edit self, faults: Faults, now: Int) -> List<Envelope> {
+  claim every maps: BitSet {
+    if (old self).carries_only(maps) {
+      @carries_only(maps) and every envelope in result { is_subset(envelope.report.finished, maps) }
+    }
+  }
+
   var arriving = @in_flight.swap_remove(now) else return []
   arriving.retain(envelope => not faults.separates(envelope.report.from, envelope.to, now))
   arriving

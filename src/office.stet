@@ -4,7 +4,7 @@
 import bitset { BitSet }
 import ./computer { Computer, Pick }
 import ./faults { Faults }
-import ./network { Envelope, Links, Network }
+import ./network { Envelope, Links, Network, is_subset }
 import ./ordering { ComputerId, MapId, Orders, Strategy }
 import ./seeds
 
@@ -38,6 +38,7 @@ pub data Event { tick: Int, computer: ComputerId, action: Action }
 type Desk { computer: Computer, is_down: Bool = false, started_at: Int = 0 }
 
 type Office {
+  maps: Size,
   faults: Faults,
   render_ticks: List<Int>,  // By map.
   desks: List<Desk>,
@@ -46,9 +47,34 @@ type Office {
   events: List<Event> = [],
   now: Int = 0,
 }
+  claim every desk in @desks { desk.computer.orders.maps == @maps }
+
+  // Every completion record is true, whether a computer holds it or it's still on its way.
+  claim every desk in @desks { is_subset(desk.computer.finished, @saved) }
+  claim @network.carries_only(@saved)
+
+  // The log shows each save, and shows no stop until it has shown a save of every map.
+  claim every map: Int {
+    if @saved.has(map) { shows_save(@events, map) }
+  }
+  claim nobody_stops_early(@events, @maps)
+
+spec fn shows_save(events: [Event], map: Int) -> Bool {
+  any event in events { event.action is :ended(ended, _, :saved) and ended == map }
+}
+
+spec fn nobody_stops_early(events: [Event], maps: Int) -> Bool {
+  every at, event in events {
+    if event.action is :stopped {
+      every map in 0..maps { shows_save(events[..at], map) }
+    }
+  }
+}
 
 // Runs until each computer has stopped or is down for good.
 pub fn run(scenario: Scenario, strategy: Strategy) -> List<Event> {
+  claim nobody_stops_early(result, scenario.maps)
+
   var office = Office.new(scenario, strategy)
   loop {
     is_quiet = office.step()
@@ -64,8 +90,11 @@ fn render_ticks_of(scenario: Scenario) -> List<Int> {
 }
 
 fn Office.new(scenario: Scenario, strategy: Strategy) -> Office {
+  claim result.maps == scenario.maps
+
   orders = Frozen.of(Orders.new(strategy, scenario.maps, scenario.computers, scenario.seed))
   Office {
+    maps: scenario.maps,
     faults: scenario.faults,
     render_ticks: render_ticks_of(scenario),
     desks: List.filled_by(scenario.computers, id => Desk { computer: Computer.new(id, orders) }),
@@ -116,6 +145,8 @@ fn Office.apply_crashes(edit self, id: ComputerId) {
 }
 
 fn Office.receive(edit self, envelope: Envelope) {
+  proved require is_subset(envelope.report.finished, @saved)
+
   edit desk = @desks[envelope.to]
   if desk.is_down { return }
   before = desk.computer.activity
@@ -128,9 +159,9 @@ fn Office.receive(edit self, envelope: Envelope) {
 fn Office.save_if_rendered(edit self, id: ComputerId) {
   :rendering(map) = @desks[id].computer.activity else return
   if @now - @desks[id].started_at < @render_ticks[map] { return }
-  is_first = @saved.add(map)
+  @log_end(id, map, if @saved.has(map) { :saved_again } else { :saved })
+  @saved.add(map)
   @desks[id].computer.record_saved(map)
-  @log_end(id, map, if is_first { :saved } else { :saved_again })
 }
 
 fn Office.decide(edit self, id: ComputerId) {
@@ -149,5 +180,11 @@ fn Office.log_end(edit self, id: ComputerId, map: MapId, outcome: Outcome) {
 }
 
 fn Office.log(edit self, id: ComputerId, action: Action) {
+  proved require if action is :stopped {
+    every map in 0..@maps { @saved.has(map) }
+  }
+
+  claim @events == old @events + [Event { tick: @now, computer: id, action }]
+
   @events.push(Event { tick: @now, computer: id, action })
 }
