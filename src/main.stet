@@ -21,6 +21,7 @@ data Options {
   loss: Percent = 0,  // how many messages in 100 are lost
   strategies: List<Strategy>,  // run only this strategy
   seed: Int = 1,  // decides everything that's left to chance
+  trace: Bool,  // also print what each computer does
 }
 
 Options is cli.Cli {
@@ -55,12 +56,22 @@ fn scenario_of(options: Options) -> Scenario {
 fn main() -> u8 {
   options = cli.read<Options>("mapdesk") catch e { return cli.report(e) }
   scenario = scenario_of(options) catch e { return cli.report(e) }
-  rows = Strategy.all
-    .filter(strategy => options.strategies.is_empty() or options.strategies.has(strategy))
-    .map(strategy => Row { strategy, tally: Tally.of(office.run(scenario, strategy)) })
+  strategies = Strategy.all.filter(
+    strategy => options.strategies.is_empty() or options.strategies.has(strategy)
+  )
 
+  var rows = List<Row>()
   io.with_stdout(add => {
     add("{report.heading(scenario)}\n")
+    for strategy in strategies {
+      events = office.run(scenario, strategy)
+      rows.push(Row { strategy, tally: Tally.of(events) })
+      if options.trace {
+        for event in events { add(report.trace_line(strategy, event)) }
+        add("\n")
+      }
+    }
+
     add(report.comparison(scenario, rows))
   }) catch e {
     return io.report(3, "mapdesk: the output is incomplete: {e}")

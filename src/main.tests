@@ -78,3 +78,42 @@ test "a bad value is refused by its option's name" with scenarios {
     expect result.stderr.starts_with("mapdesk: {option.cut(' ').0}")
   })
 }
+
+test "--trace tells the story behind a row" with scenarios {
+  scenario = "--maps 4 --computers 2 --split all@0-22 --crash 1@27-29"
+  with_tool(() => {
+    expect run_command("{scenario} --strategy same --trace") == CommandResult {
+      stdout: """
+        4 maps, 2 computers, seed 1, delay up to 1, loss 0%
+          --crash 1@27-29
+          --split all@0-22
+
+        same 5: computer 0 starts map 0 (its share is 4 of 4, with 1 member)
+        same 5: computer 1 starts map 0 (its share is 4 of 4, with 1 member)
+        same 14: computer 0 saves map 0
+        same 14: computer 0 starts map 1 (its share is 3 of 3, with 1 member)
+        same 14: computer 1 saves map 0, a duplicate
+        same 14: computer 1 starts map 1 (its share is 3 of 3, with 1 member)
+        same 24: computer 0 saves map 1
+        same 24: computer 0 starts map 2 (its share is 1 of 2, with 2 members)
+        same 24: computer 1 saves map 1, a duplicate
+        same 24: computer 1 starts map 3 (its share is 1 of 2, with 2 members)
+        same 27: computer 1 crashes
+        same 27: computer 1 loses its work on map 3
+        same 29: computer 1 restarts
+        same 30: computer 0 saves map 2
+        same 30: computer 0 starts map 3 (its share is 1 of 1, with 2 members)
+        same 42: computer 0 saves map 3
+        same 42: computer 0 stops
+        same 43: computer 1 stops
+
+        strategy  finished  duplicates  duplicated ticks  overhead  lost ticks  done at  stopped
+        same           4/4           2                19     51.4%           3       42      2/2
+
+        """,
+    }
+
+    expect run_command("--maps 1 --computers 2 --split all@0-12 --crash 1@0-3 --trace").stdout
+      .contains("same 15: computer 1 drops map 0, a duplicate\n")
+  })
+}

@@ -1,6 +1,6 @@
 // The text that the command prints.
 import unicode
-import ./office { Scenario }
+import ./office { Action, Event, Scenario }
 import ./ordering { Strategy }
 import ./tally { Tally }
 
@@ -14,6 +14,26 @@ pub fn heading(scenario: Scenario) -> Text {
   for crash in scenario.faults.crashes { text.add("  --crash {crash}\n") }
   for split in scenario.faults.splits { text.add("  --split {split}\n") }
   text
+}
+
+pub fn trace_line(strategy: Strategy, event: Event) -> Text {
+  "{strategy.name} {event.tick}: computer {event.computer} {describe(event.action)}\n"
+}
+
+fn describe(action: Action) -> Text {
+  match action {
+    :started(pick) => {
+      members = pick.members.with_noun("member", "members")
+      "starts map {pick.map} (its share is {pick.share} of {pick.remaining}, with {members})"
+    }
+    :ended(map, _, :saved) => "saves map {map}"
+    :ended(map, _, :saved_again) => "saves map {map}, a duplicate"
+    :ended(map, _, :dropped) => "drops map {map}, a duplicate"
+    :ended(map, _, :lost) => "loses its work on map {map}"
+    :crashed => "crashes"
+    :restarted => "restarts"
+    :stopped => "stops"
+  }
 }
 
 pub fn comparison(scenario: Scenario, rows: [Row]) -> Text {
