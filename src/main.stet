@@ -1,6 +1,7 @@
 // The command, which runs one scenario under each ordering strategy and compares them.
 import cli
 import io
+import ./chaos { Chaos }
 import ./faults { Crash, Faults, Split }
 import ./network { Delay, Links, Percent }
 import ./office { Scenario }
@@ -17,6 +18,8 @@ data Options {
   computers: Computers = 8,  // how many computers share them
   crashes: List<Crash>,  // take a computer down, for good (3@40) or for a while (3@40-90)
   splits: List<Split>,  // cut groups off from each other and the rest (0,1/2,3@10-200 or all@0-50)
+  random_crashes: Size = 0,  // add this many crashes, chosen by the seed
+  random_splits: Size = 0,  // add this many splits, chosen by the seed
   delay: Delay = 1,  // the longest that a message takes
   loss: Percent = 0,  // how many messages in 100 are lost
   strategies: List<Strategy>,  // run only this strategy
@@ -29,6 +32,8 @@ Options is cli.Cli {
   computers as "--computers N",
   crashes as "--crash WHO@WHEN",
   splits as "--split GROUPS@WHEN",
+  random_crashes as "--random-crashes N",
+  random_splits as "--random-splits N",
   delay as "--delay TICKS",
   loss as "--loss PERCENT",
   strategies as "--strategy",
@@ -36,7 +41,13 @@ Options is cli.Cli {
 }
 
 fn scenario_of(options: Options) -> Scenario {
-  faults = Faults { crashes: options.crashes, splits: options.splits }
+  horizon = office.healthy_ticks(options.maps, options.computers)
+  chaos = Chaos { computers: options.computers, horizon, seed: options.seed }
+  faults = Faults {
+    crashes: options.crashes + chaos.crashes(options.random_crashes),
+    splits: options.splits + chaos.splits(options.random_splits),
+  }
+
   if faults.unknown_computer(options.computers) is some(unknown) {
     fail cli.invalid(
       "mapdesk",

@@ -117,3 +117,13 @@ test "--trace tells the story behind a row" with scenarios {
       .contains("same 15: computer 1 drops map 0, a duplicate\n")
   })
 }
+
+test "the faults in the heading repeat a run whose faults were random" with scenarios {
+  with_tool(() => {
+    scenario = "--maps 40 --seed 7 --delay 2 --loss 10"
+    first = run_command("{scenario} --random-crashes 2 --random-splits 3 --crash 0@9-20")
+    faults = first.stdout.lines().filter(line => line.starts_with("  --")).map(line => line.trim())
+    expect faults.size == 6
+    expect run_command("{scenario} {faults.join(" ")}") == first
+  })
+}

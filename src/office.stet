@@ -19,6 +19,13 @@ pub data Scenario {
   seed: Int = 1,
 }
 
+// Returns about how long the job takes if nothing goes wrong, which is at least one tick.
+pub fn healthy_ticks(maps: Size, computers: Size) -> Int {
+  require computers >= 1
+
+  1 + maps.ceil_div(computers) * (min_render_ticks + max_render_ticks) / 2
+}
+
 // How a render ends.
 pub type Outcome =
   | saved        // It's the map's first saved result.

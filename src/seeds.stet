@@ -5,6 +5,8 @@ import random
 pub table Purpose | stream: Int {
   network         | -1
   render_times    | -2
+  crashes         | -3
+  splits          | -4
 }
 
 pub fn generator(seed: Int, purpose: Purpose) -> random.Rng { random.stream(seed, purpose.stream) }

@@ -1,0 +1,62 @@
+// Makes up crashes and splits from the seed, for a user who doesn't want to write them out.
+import random
+import ./faults { Crash, Span, Split, Tick }
+import ./ordering { ComputerId }
+import ./seeds
+
+// Each fault begins within `horizon` ticks of the start, and lasts for up to as many.
+pub data Chaos { computers: Size, horizon: Tick, seed: Int } where computers >= 1 and horizon >= 1
+
+// About half of the crashes are for good.
+pub fn Chaos.crashes(self, count: Size) -> List<Crash> {
+  var rng = seeds.generator(@seed, :crashes)
+  List.filled_by(count, _ => {
+    span = @span(edit rng)
+    computer = rng.below(@computers)
+    Crash { computer, span: if rng.chance(0.5) { span } else { Span { ..span, until: none } } }
+  })
+}
+
+// Each split deals the computers into two or more groups, if there are that many, and heals.
+pub fn Chaos.splits(self, count: Size) -> List<Split> {
+  var rng = seeds.generator(@seed, :splits)
+  List.filled_by(count, _ => Split { sides: :groups(@groups(edit rng)), span: @span(edit rng) })
+}
+
+fn Chaos.span(self, edit rng: random.Rng) -> Span {
+  from = rng.below(@horizon)
+  Span { from, until: from + rng.between(1, @horizon) }
+}
+
+fn Chaos.groups(self, edit rng: random.Rng) -> List<List<ComputerId>> {
+  var computers: List<ComputerId> = List.filled_by(@computers, id => id)
+  rng.shuffle(edit computers)
+  var groups = List.filled(rng.between(min(2, @computers), @computers), List<ComputerId>())
+  for at, computer in computers {
+    group = if at < groups.size { at } else { rng.below(groups.size) }  // No group is left empty.
+    groups[group].push(computer)
+  }
+
+  groups.map(group => group.sorted()).sorted()
+}
+
+type FewComputers = Int where 1 <= it <= 9
+
+test "a made-up fault is one that the user could have written" (
+  computers: FewComputers,
+  horizon: u8,
+  seed: Int,
+) {
+  chaos = Chaos { computers, horizon: Int(horizon) + 1, seed }
+  for crash in chaos.crashes(3) {
+    expect Crash.read("{crash}") == crash and crash.computer < computers
+    expect crash.span.from < chaos.horizon
+  }
+
+  for split in chaos.splits(3) {
+    expect Split.read("{split}") == split and split.span.until is not none
+    expect split.sides is :groups(groups)
+      and groups.size >= min(2, computers)
+      and groups.flat_map(group => group).sorted() == List.filled_by(computers, id => Size(id))
+  }
+}
