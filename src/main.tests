@@ -22,6 +22,7 @@ test "the whole report, for two computers that are apart for a while" with scena
         opposite      20/20           0                 0      0.0%           7      133      1/2
         staggered     20/20           0                 0      0.0%           2      128      1/2
         shuffled      20/20           2                14      7.1%           7      147      1/2
+        grid          20/20           0                 0      0.0%           5      131      1/2
 
         """,
     }

@@ -10,6 +10,7 @@ pub type Strategy =
   | opposite   // Even computers start at the top, and odd ones at the bottom.
   | staggered  // Starting points are spread evenly, and each computer wraps around.
   | shuffled   // Each computer has its own random order.
+  | grid       // The maps fill a square, and each computer sweeps it in its own direction.
 
 // Every computer's order. They follow from the job's settings alone, so each computer knows the
 // others' orders without asking.
@@ -56,7 +57,38 @@ fn order_for(
       var rng = random.stream(seed, computer)
       rng.shuffle(edit order)
     }
+    :grid => {
+      side = prime_at_least(computers)
+      order.sort_by(map => place_in_sweep(map, computer, side))
+    }
   }
 
   order
+}
+
+// Deals the maps onto a square whose edges wrap around, and returns which of the parallel lines of
+// this slope a map is on, and how far along it. The side is prime, so two lines of different slopes
+// cross in exactly one cell. That leaves no unlucky pair of computers, as staggered's neighbors
+// are: when any two have swept a and b lines, they've overlapped in just a * b cells.
+fn place_in_sweep(map: MapId, slope: Int, side: Int) -> (Int, Int) {
+  x = map % side
+  y = map / side % side
+
+  // The offsets keep the first lines from all crossing in one cell, and from starting where they
+  // cross.
+  ((y - slope * x - slope * slope).floor_mod(side), (x + 2 * slope) % side)
+}
+
+fn prime_at_least(low: Int) -> Int {
+  var candidate = max(low, 2)
+  while not is_prime(candidate) { candidate += 1 }
+  candidate
+}
+
+fn is_prime(number: Int) -> Bool {
+  for divisor in 2..=number.isqrt() {
+    if number % divisor == 0 { return false }
+  }
+
+  number >= 2
 }
