@@ -1,6 +1,7 @@
 // A simulated network, which delays, reorders and loses reports, but never alters one.
 import bitset { BitSet }
 import random
+import sorted { SortedMap }
 import ./computer { Report }
 import ./faults { Faults }
 import ./ordering { ComputerId }
@@ -18,13 +19,15 @@ pub type Network {
   computers: Size,
   links: Links,
   rng: random.Rng,
-  pub readonly in_flight: Map<Int, List<Envelope>> = Map(),  // By the tick of arrival.
+  // By the tick of arrival.
+  pub readonly in_flight: SortedMap<Int, List<Envelope>> = SortedMap.new(),
 }
+  claim @in_flight.is_valid()
 
 // Every completion record that's on its way is of one of these maps.
 pub spec fn Network.carries_only(self, maps: BitSet) -> Bool {
-  every _, batch in @in_flight {
-    every envelope in batch { is_subset(envelope.report.finished, maps) }
+  every batch in @in_flight.entries() {
+    every envelope in batch.value { is_subset(envelope.report.finished, maps) }
   }
 }
 
@@ -64,9 +67,9 @@ pub fn Network.deliver(edit self, faults: Faults, now: Int) -> List<Envelope> {
     }
   }
 
-  var arriving = @in_flight.swap_remove(now) else return []
+  var arriving = @in_flight.remove(now) else return []
   arriving.retain(envelope => not faults.separates(envelope.report.from, envelope.to, now))
   arriving
 }
 
-pub fn Network.next_arrival(self) -> Int? { @in_flight.keys().min() }
+pub fn Network.next_arrival(self) -> Int? { @in_flight.first()?.key }

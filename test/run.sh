@@ -26,3 +26,8 @@ bad_day='--maps 2000 --computers 40 --delay 3 --loss 20 --crash 0@100 --crash 7@
 "$PROGRAM" $bad_day > out
 expect_rows ' 2000/2000 .* 39/40$'
 "$PROGRAM" $bad_day | diff out -
+
+# The longest delay and the longest outage together leave many messages on their way for ages.
+ages=72057594037927936
+"$PROGRAM" --maps 100 --delay $ages --crash 1@0-$ages --strategy same > out
+expect_rows ' 100/100 .* 8/8$'
