@@ -9,17 +9,19 @@ import ./ordering { Strategy }
 import ./report { Row }
 import ./tally { Tally }
 
-type Computers = Int where 1 <= it <= 1 << 56  // Any Size but 0.
+// Counts have 32 bits, which is more than fits in memory, and keeps sums of ticks from overflowing.
+type Count = u32
+type Computers = Int where 1 <= it <= 4_294_967_295
 
 // Simulates computers that render a list of maps with no coordinator, and compares how much effort
 // each ordering strategy duplicates. Computers are numbered from 0, and time is in ticks.
 data Options {
-  maps: Size = 300,  // how many maps to render
+  maps: Count = 300,  // how many maps to render
   computers: Computers = 8,  // how many computers share them
   crashes: List<Crash>,  // take a computer down, for good (3@40) or for a while (3@40-90)
   splits: List<Split>,  // cut groups off from each other and the rest (0,1/2,3@10-200 or all@0-50)
-  random_crashes: Size = 0,  // add this many crashes, chosen by the seed
-  random_splits: Size = 0,  // add this many splits, chosen by the seed
+  random_crashes: Count = 0,  // add this many crashes, chosen by the seed
+  random_splits: Count = 0,  // add this many splits, chosen by the seed
   delay: Delay = 1,  // the longest that a message takes
   loss: Percent = 0,  // how many messages in 100 are lost
   strategies: List<Strategy>,  // run only this strategy

@@ -66,7 +66,10 @@ test "a fault can't name a computer that isn't there" with scenarios {
 test "a bad value is refused by its option's name" with scenarios {
   option = each(
     "--maps -1",
+    "--maps 72057594037927936",
     "--computers 0",
+    "--computers 72057594037927936",
+    "--random-splits 72057594037927936",
     "--delay 0",
     "--loss 101",
     "--crash 1@9-5",
