@@ -20,3 +20,20 @@
 6. The report is true: each tick of rendering is counted once, as useful, duplicated or lost.
 7. The comparison is fair: every strategy meets the same maps, crashes and splits, and the same
    command always prints the same report.
+
+## Other rules
+- A map takes 5 to 15 ticks, as the seed decides, and takes the same on every computer.
+- A peer that's silent for 5 ticks counts as unreachable. After it boots or restarts, a computer
+  listens for 5 ticks before it starts a map.
+- A crash loses the render in progress, but no completion records. A stopped computer stays stopped.
+- A computer drops a render as soon as it hears that the map is finished. Two that find themselves
+  on the same map both carry on until one saves it.
+- A computer with an empty share waits, even if the last maps went to peers that are still busy.
+- A fault written `@40-90` covers ticks 40 to 89, and one written `@40` never ends.
+- The computers that a split doesn't name form one more group. Splits that overlap all apply.
+- A message is lost if a split separates its ends when it's sent or when it arrives, or if its
+  receiver is down then.
+- A random fault begins within about the time that a healthy run takes, and lasts up to as long.
+  About half of the random crashes are for good, so they may leave no survivor.
+- A run ends when every computer has stopped or is down for good.
+- Counts of maps, computers and random faults must fit in 32 bits, and ticks go up to 2^56.
