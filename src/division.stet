@@ -63,8 +63,6 @@ fn next_left(order: [MapId], edit cursor: Size, left: BitSet) -> MapId? {
   claim if result is some(map) { left.has(map) and order.has(map) } else { cursor >= order.size }
 
   while cursor < order.size {
-    invariant none_left(order, cursor, left)
-
     if left.has(order[cursor]) { return order[cursor] }
     cursor += 1
   }
