@@ -43,6 +43,23 @@ Options is cli.Cli {
 }
 
 fn scenario_of(options: Options) -> Scenario {
+  // The scenario is the one that was asked for.
+  claim if succeeds {
+    result.maps == options.maps
+      and result.computers == options.computers
+      and result.links.max_delay == options.delay
+      and result.links.loss == options.loss
+      and result.seed == options.seed
+  }
+
+  // It has the faults that were written out, and then as many random ones as were asked for.
+  claim if succeeds {
+    options.crashes.is_prefix_of(result.faults.crashes)
+      and options.splits.is_prefix_of(result.faults.splits)
+      and result.faults.crashes.size == options.crashes.size + options.random_crashes
+      and result.faults.splits.size == options.splits.size + options.random_splits
+  }
+
   horizon = office.healthy_ticks(options.maps, options.computers)
   chaos = Chaos { computers: options.computers, horizon, seed: options.seed }
   faults = Faults {
@@ -66,7 +83,20 @@ fn scenario_of(options: Options) -> Scenario {
   }
 }
 
+fn exit_code(rows: [Row], maps: Size) -> u8 {
+  // One strategy's success doesn't hide another's unfinished maps.
+  claim result == if (any row in rows { row.tally.finished != maps }) { 1 } else { 0 }
+
+  if rows.all(row => row.tally.finished == maps) { 0 } else { 1 }
+}
+
 fn main() -> u8 {
+  // The comparison is fair: every strategy is given the one scenario that the options describe.
+  claim scenario_of.calls.size <= 1
+  claim before office.run(given, _) {
+    any scenario_of(_) returned asked { identical(given, asked) }
+  }
+
   options = cli.read<Options>("mapdesk") catch e { return cli.report(e) }
   scenario = scenario_of(options) catch e { return cli.report(e) }
   strategies = Strategy.all.filter(
@@ -90,5 +120,5 @@ fn main() -> u8 {
     return io.report(3, "mapdesk: the output is incomplete: {e}")
   }
 
-  if rows.all(row => row.tally.finished == scenario.maps) { 0 } else { 1 }
+  exit_code(rows, scenario.maps)
 }

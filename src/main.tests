@@ -46,6 +46,54 @@ test "a job that nobody is left to finish exits with 1" with scenarios {
   })
 }
 
+test "it exits with 1 if even one of the strategies that ran is left unfinished" with scenarios {
+  with_tool(() => {
+    scenario = "--maps 20 --computers 2 --split all@0-60 --crash 0@120 --crash 1@120"
+    result = run_command(scenario)
+    expect result.exit_code == 1
+    expect row_of(result, "same") == ["same", "17/20", "6", "56", "35.7%", "17", "never", "0/2"]
+    expect row_of(result, "grid") == ["grid", "20/20", "0", "0", "0.0%", "0", "109", "2/2"]
+    expect run_command("{scenario} --strategy grid --strategy opposite").exit_code == 0
+  })
+}
+
+test "--delay slows the network, so that peers act on old news" with scenarios {
+  with_tool(() => {
+    expect row_of(run_command("--delay 6 --strategy same"), "same")
+      == ["same", "300/300", "42", "378", "12.3%", "0", "461", "8/8"]
+  })
+}
+
+test "--seed decides the shuffled orders" with scenarios {
+  with_tool(() => {
+    result = run_command("--maps 20 --computers 2 --split all@0-60 --seed 2 --strategy shuffled")
+    expect row_of(result, "shuffled") == ["shuffled", "20/20", "3", "17", "8.3%", "0", "119", "2/2"]
+  })
+}
+
+test "the whole report, when the seed decides the faults, the delays and the losses"
+    with scenarios {
+  chance = "--random-crashes 2 --random-splits 1 --seed 5 --delay 3 --loss 20"
+  with_tool(() => {
+    expect run_command("--maps 40 --computers 4 {chance}") == CommandResult {
+      stdout: """
+        40 maps, 4 computers, seed 5, delay up to 3, loss 20%
+          --crash 3@89
+          --crash 3@12-54
+          --split 0/1/2/3@37-41
+
+        strategy   finished  duplicates  duplicated ticks  overhead  lost ticks  done at  stopped
+        same          40/40           4                43     10.3%           8      153      3/4
+        opposite      40/40           1                 3      0.7%          15      145      3/4
+        staggered     40/40           0                 0      0.0%          14      139      3/4
+        shuffled      40/40           0                 0      0.0%          17      154      3/4
+        grid          40/40           1                10      2.4%           2      137      3/4
+
+        """,
+    }
+  })
+}
+
 test "an empty list is done at once" with scenarios {
   with_tool(() => {
     result = run_command("--maps 0")

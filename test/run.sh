@@ -27,6 +27,17 @@ bad_day='--maps 2000 --computers 40 --delay 3 --loss 20 --crash 0@100 --crash 7@
 expect_rows ' 2000/2000 .* 39/40$'
 "$PROGRAM" $bad_day | diff out -
 
+# A report that can't be written is an error, and not a silent success.
+if [ -w /dev/full ]; then
+  code=0
+  "$PROGRAM" > /dev/full 2> errors || code=$?
+  if [ "$code" != 3 ] || ! grep -q '^mapdesk: the output is incomplete' errors; then
+    echo "expected exit code 3 and a message for a full disk, but got $code and:"
+    cat errors
+    exit 1
+  fi
+fi
+
 # The longest delay and the longest outage together leave many messages on their way for ages.
 ages=72057594037927936
 "$PROGRAM" --maps 100 --delay $ages --crash 1@0-$ages --strategy same > out
