@@ -6,6 +6,8 @@ import bitset { BitSet }
 import ./division { divide }
 import ./ordering { ComputerId, MapId, Orders }
 
+part agreement
+
 // A peer that has been silent for this many ticks counts as unreachable. A computer also listens
 // for this long after it boots, so that it doesn't start work as if it were alone.
 const patience = 5
@@ -39,8 +41,29 @@ pub type Computer {
   // It never works on a map that it knows is finished.
   claim if @activity is :rendering(map) { map < @orders.maps and not @finished.has(map) }
 
+// A computer's members are itself and the peers that it has news of.
+pub spec fn Computer.has_member(self, id: Int) -> Bool {
+  id == @id or @peers.get(id) is some(some(_))
+}
+
+// A map remains unless the computer has its record, or has news that a peer is rendering it.
+pub spec fn Computer.has_remaining(self, map: Int) -> Bool {
+  0 <= map < @orders.maps and not @finished.has(map) and not any_renders(@peers, map)
+}
+
+spec fn any_renders(peers: [Peer?], map: Int) -> Bool {
+  any peer in peers {
+    peer is some(news) and news.activity is :rendering(taken) and taken == map
+  }
+}
+
+spec fn is_ascending(numbers: [Size]) -> Bool { numbers.strictly_sorted((a, b) => a < b) }
+
 pub fn Computer.new(id: ComputerId, orders: Frozen<Orders>) -> Computer {
   require id < orders.by_computer.size
+  claim result.id == id and identical(result.orders, orders) and result.activity is :idle
+  claim every other: Int { result.has_member(other) == (other == id) }
+  claim every map: Int { not result.finished.has(map) }
 
   Computer { id, orders, finished: BitSet.new(), peers: List.filled(orders.by_computer.size, none) }
 }
@@ -50,6 +73,10 @@ pub fn Computer.hear(edit self, report: Report) {
   claim every map: Int {
     @finished.has(map) == ((old @finished).has(map) or report.finished.has(map))
   }
+
+  // The report becomes the news of its sender, and of nobody else.
+  claim @peers[report.from] == Peer { activity: report.activity, heard_at: @uptime }
+  claim every id, peer in @peers { id == report.from or peer == (old @peers)[id] }
 
   @finished.add_all(report.finished)
   @peers[report.from] = Peer { activity: report.activity, heard_at: @uptime }
@@ -70,6 +97,8 @@ pub fn Computer.record_saved(edit self, map: MapId) {
 // Loses the render in progress and all news of peers, but no records.
 pub fn Computer.crash(edit self) {
   claim identical(@finished, old @finished)
+  claim every id: Int { @has_member(id) == (id == @id) }
+  claim @uptime == 0 and @activity == if (old @activity) is :stopped { :stopped } else { :idle }
 
   if @activity is :rendering(_) { @activity = :idle }
   for edit peer in @peers { peer = none }
@@ -89,6 +118,34 @@ pub fn Computer.tick(edit self) -> Decision {
     result is :stop
   }
 
+  // It starts no map but the first of its own share. Once it's free and has listened for long
+  // enough, it waits only if that share is empty.
+  claim every seat, member in @members() {
+    if member == @id {
+      share = divide(@orders, @members(), @remaining())[seat]
+      match result {
+        :start(pick) =>
+          (old @activity) is :idle and @uptime > patience and share.first() == pick.map
+        :carry_on => @activity is not :idle or @uptime <= patience or share.is_empty()
+        :stop => true
+      }
+    }
+  }
+
+  // It leaves alone a map that a peer is rendering. And peers never all wait for each other: while
+  // a map remains, a free computer leaves it only to a member with a lower id.
+  claim if result is :start(pick) { @has_remaining(pick.map) }
+  claim if result is :carry_on and @activity is :idle and @uptime > patience {
+    @remaining().is_empty() or @members()[0] < @id
+  }
+
+  // It forgets just the peers that have been silent for too long.
+  claim @uptime == old @uptime + 1
+  claim every id, peer in old @peers {
+    @peers[id]
+      == if peer is some(news) and @uptime - news.heard_at <= patience { peer } else { none }
+  }
+
   @uptime += 1
   for edit peer in @peers {
     if peer is some(news) and @uptime - news.heard_at > patience { peer = none }
@@ -102,14 +159,22 @@ pub fn Computer.tick(edit self) -> Decision {
 
   if @uptime <= patience { return :carry_on }
   pick = @pick() else return :carry_on
+  spec free = self
   @activity = :rendering(pick.map)
+  proof same_view_gives_same_lists(free, self)
   :start(pick)
 }
 
 // Returns the first map of this computer's share, or none if the share is empty. Dividing again
 // for each map lets a fast computer relieve a slow one, and leaves no old plan to go stale.
 fn Computer.pick(self) -> Pick? {
-  claim if result is some(pick) { pick.map < @orders.maps and not @finished.has(pick.map) }
+  claim if result is some(pick) { @has_remaining(pick.map) }
+  claim if result is none { @remaining().is_empty() or @members()[0] < @id }
+  claim every seat, member in @members() {
+    if member == @id {
+      result?.map == divide(@orders, @members(), @remaining())[seat].first()
+    }
+  }
 
   members = @members()
   remaining = @remaining()
@@ -121,19 +186,34 @@ fn Computer.pick(self) -> Pick? {
 
 // Returns this computer and the peers that it can hear, in order of id.
 fn Computer.members(self) -> List<ComputerId> {
-  List.filled_by(@peers.size, id => Size(id)).filter(id => id == @id or @peers[id] is not none)
+  claim is_ascending(result) and result.has(@id)
+  claim every id in result { @has_member(id) }
+  claim every id in 0..@peers.size {
+    if @has_member(id) { result.has(id) }
+  }
+
+  ids = List.filled_by(@peers.size, id => Size(id))
+  prove ids[@id] == @id
+  ids.filter(id => id == @id or @peers[id] is not none)
 }
 
 // Returns the maps that aren't known to be finished, and that no peer is rendering. A map drops out
 // when it's started and not when it's saved, so peers agree on this list even in the tick when only
 // one of them knows of the save. That's why a healthy network duplicates nothing.
 fn Computer.remaining(self) -> List<MapId> {
-  claim every map in result { not @finished.has(map) }
+  claim is_ascending(result)
+  claim every map in result { @has_remaining(map) }
+  claim every map in 0..@orders.maps {
+    if @has_remaining(map) { result.has(map) }
+  }
 
   var remaining = @finished.complement(@orders.maps)
-  for peer in @peers {
+  for at, peer in @peers {
     invariant every map: Int {
-      if remaining.has(map) { not @finished.has(map) }
+      remaining.has(map)
+        == (0 <= map < @orders.maps
+          and not @finished.has(map)
+          and not any_renders(@peers[..at], map))
     }
 
     if peer?.activity is some(:rendering(map)) { remaining.remove(map) }
@@ -144,7 +224,15 @@ fn Computer.remaining(self) -> List<MapId> {
 
 // Returns what to tell the others. A stopped computer speaks only while a peer still needs it.
 pub fn Computer.report(self) -> Report? {
-  claim if result is some(report) { identical(report.finished, @finished) }
+  claim if result is some(report) {
+    report.from == @id and identical(report.finished, @finished) and report.activity == @activity
+  }
+
+  // It's silent only if it has stopped, and so has every peer that it has news of.
+  claim (result is none)
+    == (@activity is :stopped and every peer in @peers {
+      if peer is some(news) { news.activity is :stopped }
+    })
 
   is_needed = @peers.any(peer => peer is some(news) and news.activity is not :stopped)
   if @activity is :stopped and not is_needed { return none }

@@ -17,6 +17,16 @@ pub fn divide(orders: Orders, members: [ComputerId], remaining: [MapId]) -> List
     every map in share { map < orders.maps and remaining.has(map) }
   }
 
+  // No map is in two shares.
+  claim every a in 0..result.size {
+    every b in 0..result.size {
+      every map in result[a] { a == b or not result[b].has(map) }
+    }
+  }
+
+  // The first member gets a map if there's one to be had.
+  claim if remaining.any(map => map < orders.maps) { not result[0].is_empty() }
+
   // Shares differ by at most one.
   claim every a in result {
     every b in result { a.size <= b.size + 1 }
@@ -35,6 +45,16 @@ pub fn divide(orders: Orders, members: [ComputerId], remaining: [MapId]) -> List
 
     invariant every share in shares {
       every map in share { map < orders.maps and remaining.has(map) }
+    }
+
+    invariant every share in shares {
+      every map in share { not left.has(map) }
+    }
+
+    invariant every a in 0..shares.size {
+      every b in 0..shares.size {
+        every map in shares[a] { a == b or not shares[b].has(map) }
+      }
     }
 
     invariant cursors.size == members.size
