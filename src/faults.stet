@@ -43,6 +43,15 @@ pub fn Faults.separates(self, a: ComputerId, b: ComputerId, tick: Int) -> Bool {
 
 // Returns the first tick after this one in which a crash begins or ends.
 pub fn Faults.next_crash_or_restart(self, tick: Int) -> Tick? {
+  claim if result is some(change) { change > tick }
+
+  // Until then, every crash that's on stays on, and no other begins.
+  claim every later: Int {
+    if tick <= later and (result is none or result is some(change) and later < change) {
+      every crash in @crashes { crash.span.has(later) == crash.span.has(tick) }
+    }
+  }
+
   @crashes
     .filter_map(crash => if crash.span.from > tick { crash.span.from } else { crash.span.until })
     .filter(change => change > tick)

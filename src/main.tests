@@ -64,6 +64,14 @@ test "--delay slows the network, so that peers act on old news" with scenarios {
   })
 }
 
+test "a slow message still arrives while no computer has anything to say" with scenarios {
+  scenario = "--maps 2 --computers 3 --delay 30 --crash 1@0-1000 --crash 2@0-20"
+  with_tool(() => {
+    expect row_of(run_command(scenario), "same")
+      == ["same", "2/2", "2", "15", "78.9%", "0", "24", "3/3"]
+  })
+}
+
 test "--seed decides the shuffled orders" with scenarios {
   with_tool(() => {
     result = run_command("--maps 20 --computers 2 --split all@0-60 --seed 2 --strategy shuffled")

@@ -31,6 +31,11 @@ pub spec fn Network.carries_only(self, maps: BitSet) -> Bool {
   }
 }
 
+// No message is due before this tick.
+pub spec fn Network.is_clear_before(self, tick: Int) -> Bool {
+  every batch in @in_flight.entries() { batch.key >= tick }
+}
+
 pub spec fn is_subset(part: BitSet, whole: BitSet) -> Bool {
   every map: Int {
     if part.has(map) { whole.has(map) }
@@ -48,6 +53,8 @@ pub fn Network.broadcast(edit self, take report: Report, faults: Faults, now: In
       @carries_only(maps)
     }
   }
+
+  claim if (old self).is_clear_before(now + 1) { @is_clear_before(now + 1) }
 
   sent = Frozen.of(report)
   for to in 0..@computers {
@@ -67,9 +74,17 @@ pub fn Network.deliver(edit self, faults: Faults, now: Int) -> List<Envelope> {
     }
   }
 
+  claim if (old self).is_clear_before(now) { @is_clear_before(now + 1) }
+
   var arriving = @in_flight.remove(now) else return []
   arriving.retain(envelope => not faults.separates(envelope.report.from, envelope.to, now))
   arriving
 }
 
-pub fn Network.next_arrival(self) -> Int? { @in_flight.first()?.key }
+pub fn Network.next_arrival(self) -> Int? {
+  claim every tick: Int {
+    @is_clear_before(tick) == (result is none or result is some(next) and tick <= next)
+  }
+
+  @in_flight.first()?.key
+}

@@ -60,6 +60,9 @@ type Office {
   claim every desk in @desks { is_subset(desk.computer.finished, @saved) }
   claim @network.carries_only(@saved)
 
+  // The clock never passes a message that's on its way.
+  claim @network.is_clear_before(@now)
+
   // The log shows each save, and shows no stop until it has shown a save of every map.
   claim every map: Int {
     if @saved.has(map) { shows_save(@events, map) }
@@ -117,11 +120,15 @@ fn Office.is_over(self) -> Bool {
 
 // Plays one tick, and returns true if no computer had anything to say.
 fn Office.step(edit self) -> Bool {
+  claim @network.is_clear_before(@now + 1)
+
   for id in 0..@desks.size { @apply_crashes(id) }
   for envelope in @network.deliver(@faults, @now) { @receive(envelope) }
 
   var is_quiet = true
   for id in 0..@desks.size {
+    invariant @network.is_clear_before(@now + 1)
+
     if @desks[id].is_down { continue }
     @save_if_rendered(id)
     @decide(id)
@@ -136,6 +143,14 @@ fn Office.step(edit self) -> Bool {
 // When no computer has anything to say, nothing changes until a message arrives or a computer goes
 // down or comes back. Skipping to that tick makes an outage of any length quick to simulate.
 fn Office.next_disturbance(self) -> Int {
+  proved require @network.is_clear_before(@now + 1)
+  claim result > @now and @network.is_clear_before(result)
+
+  // No computer goes down or comes back in a tick that's skipped.
+  claim every tick in @now..result {
+    every id in 0..@desks.size { @faults.is_down(id, tick) == @faults.is_down(id, @now) }
+  }
+
   change =
     @faults.next_crash_or_restart(@now) else panic("a quiet run waits for a computer that's down")
   min(change, @network.next_arrival() else change)

@@ -84,6 +84,16 @@ fn faults_from(mishaps: [Mishap], computers: Size) -> Faults {
   faults
 }
 
+// Runs a scenario as `run` does, but skips no quiet tick.
+fn play_every_tick(scenario: Scenario, strategy: Strategy) -> List<Event> {
+  var office = Office.new(scenario, strategy)
+  loop {
+    _ = office.step()
+    if office.is_over() { return office.events }
+    office.now += 1
+  }
+}
+
 // Checks a run from its log alone, without asking any computer what it knows.
 fn audit(scenario: Scenario, events: [Event]) {
   render_ticks = render_ticks_of(scenario)
@@ -129,5 +139,21 @@ test "whatever fails, nobody stops early and every survivor sees the job through
   seed: Int,
 ) {
   scenario = Scenario { maps, computers, faults: faults_from(mishaps, computers), links, seed }
-  audit(scenario, run(scenario, strategy))
+  events = run(scenario, strategy)
+  expect events == play_every_tick(scenario, strategy)
+  audit(scenario, events)
+}
+
+// Generated runs are seldom quiet, so these have long outages and slow messages to skip between.
+test "skipping the quiet ticks gives the same run as playing them all" {
+  crashes = [each("0@3", "0@12-40", "0@30-70"), "1@0-150", each("2@0-20", "2@26-27", "2@45")]
+  scenario = Scenario {
+    maps: 2,
+    computers: 3,
+    faults: faults_of(crashes: crashes),
+    links: Links { max_delay: each(1, 8, 30, 200) },
+    seed: each(1..=4),
+  }
+
+  expect run(scenario, :same) == play_every_tick(scenario, :same)
 }
