@@ -40,6 +40,12 @@ test "a computer that comes back ages later learns from a stopped peer, and rend
   ]
 }
 
+test "a computer that's down hears nothing, so it has to redo the work of a peer that has died" {
+  scenario = Scenario { maps: 5, computers: 2, faults: faults_of(crashes: ["1@0-100", "0@90"]) }
+  expect outcomes(run(scenario, :same), :saved_again) == 5
+  check_run(scenario, :same)
+}
+
 test "with no maps, everyone stops at once" {
   expect run(Scenario { maps: 0, computers: 1 }, each(Strategy.all))
     == [Event { tick: 0, computer: 0, action: :stopped }]
@@ -84,27 +90,59 @@ fn faults_from(mishaps: [Mishap], computers: Size) -> Faults {
   faults
 }
 
-// Runs a scenario as `run` does, but skips no quiet tick.
-fn play_every_tick(scenario: Scenario, strategy: Strategy) -> List<Event> {
-  var office = Office.new(scenario, strategy)
+// The completion records in a message that reached a computer.
+data Delivery { tick: Int, to: ComputerId, records: List<MapId> }
+data History { events: List<Event>, deliveries: List<Delivery> }
+
+// Runs a scenario as `run` does, but skips no quiet tick, and watches the network. Which messages
+// get through is worked out here, and not taken from the office.
+fn play_every_tick(scenario: Scenario, strategy: Strategy) -> History {
+  var office = Office.new(scenario, strategy), deliveries = List<Delivery>()
   loop {
+    tick = office.now
+    for Envelope { to, report } in office.network.in_flight.get(tick) else [] {
+      if scenario.faults.is_down(to, tick) or scenario.faults.separates(report.from, to, tick) {
+        continue
+      }
+
+      deliveries.push(Delivery { tick, to, records: report.finished.list() })
+    }
+
     _ = office.step()
-    if office.is_over() { return office.events }
+    if office.is_over() { return History { events: office.events, deliveries } }
     office.now += 1
   }
 }
 
-// Checks a run from its log alone, without asking any computer what it knows.
-fn audit(scenario: Scenario, events: [Event]) {
+// Returns, for each computer, the tick in which it first saved each map or was told of it.
+fn learned_at(history: History, computers: Size) -> List<Map<MapId, Int>> {
+  var learned = List.filled(computers, Map<MapId, Int>())
+  for Delivery { tick, to, records } in history.deliveries {
+    for map in records { _ = learned[to].get_or_insert(map, tick) }
+  }
+
+  for Event { tick, computer, action } in history.events {
+    :ended(map, _, :saved | :saved_again) = action else continue
+    expect learned[computer].get(map) is none or learned[computer][map] > tick
+    learned[computer][map] = tick
+  }
+
+  learned
+}
+
+// Checks a run from its log and the messages that arrived, without asking any computer what it
+// knows.
+fn audit(scenario: Scenario, history: History) {
   render_ticks = render_ticks_of(scenario)
-  var saved = Set<MapId>(), saved_by = Set<(ComputerId, MapId)>(), stopped = Set<ComputerId>()
-  var renders = Map<ComputerId, (MapId, Int)>()
-  for Event { tick, computer, action } in events {
+  learned = learned_at(history, scenario.computers)
+  var saved = Set<MapId>(), stopped = Set<ComputerId>(), renders = Map<ComputerId, (MapId, Int)>()
+  for Event { tick, computer, action } in history.events {
     is_down = scenario.faults.is_down(computer, tick)
+    known = learned[computer].filter_map((map, at) => if at <= tick { map } else { none })
     match action {
       :started(pick) => {
         expect not is_down and not stopped.has(computer) and not renders.has(computer)
-        expect not saved_by.has((computer, pick.map))
+        expect not known.has(pick.map)
         renders[computer] = (pick.map, tick)
       }
       :ended(map, ticks, outcome) => {
@@ -112,14 +150,22 @@ fn audit(scenario: Scenario, events: [Event]) {
         expect is_down == (outcome is :lost) and ticks <= render_ticks[map]
         if outcome is :saved_again | :dropped { expect saved.has(map) }
         if outcome is :saved { expect saved.add(map) }
-        if outcome is :saved | :saved_again {
-          expect ticks == render_ticks[map]
-          saved_by.add((computer, map))
+        if outcome is :saved | :saved_again { expect ticks == render_ticks[map] }
+
+        // A render goes on until the very tick in which its computer learns that it's finished.
+        if outcome is :lost {
+          expect not known.has(map)
+        } else {
+          expect learned[computer].get(map) == tick
         }
       }
       :crashed => expect is_down
       :restarted => expect not is_down
-      :stopped => expect not is_down and saved.size == scenario.maps and stopped.add(computer)
+      :stopped => {
+        expect not is_down and saved.size == scenario.maps and stopped.add(computer)
+        expect known.size == scenario.maps
+        if scenario.maps > 0 { expect learned[computer].values().max() == tick }
+      }
     }
   }
 
@@ -128,6 +174,13 @@ fn audit(scenario: Scenario, events: [Event]) {
     dies = scenario.faults.crashes.any(crash => crash.computer == id and crash.span.until is none)
     expect dies or stopped.has(id)
   }
+}
+
+// Audits a run, which has to be the same whether or not its quiet ticks are skipped.
+fn check_run(scenario: Scenario, strategy: Strategy) {
+  history = play_every_tick(scenario, strategy)
+  expect run(scenario, strategy) == history.events
+  audit(scenario, history)
 }
 
 test "whatever fails, nobody stops early and every survivor sees the job through" (
@@ -139,9 +192,7 @@ test "whatever fails, nobody stops early and every survivor sees the job through
   seed: Int,
 ) {
   scenario = Scenario { maps, computers, faults: faults_from(mishaps, computers), links, seed }
-  events = run(scenario, strategy)
-  expect events == play_every_tick(scenario, strategy)
-  audit(scenario, events)
+  check_run(scenario, strategy)
 }
 
 // Generated runs are seldom quiet, so these have long outages and slow messages to skip between.
@@ -155,5 +206,5 @@ test "skipping the quiet ticks gives the same run as playing them all" {
     seed: each(1..=4),
   }
 
-  expect run(scenario, :same) == play_every_tick(scenario, :same)
+  check_run(scenario, :same)
 }
