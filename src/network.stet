@@ -31,6 +31,8 @@ pub spec fn Network.carries_only(self, maps: BitSet) -> Bool {
   }
 }
 
+pub spec fn Network.due_at(self, tick: Int) -> [Envelope] { @in_flight.get(tick) else [] }
+
 // No message is due before this tick.
 pub spec fn Network.is_clear_before(self, tick: Int) -> Bool {
   every batch in @in_flight.entries() { batch.key >= tick }
@@ -72,6 +74,11 @@ pub fn Network.deliver(edit self, faults: Faults, now: Int) -> List<Envelope> {
     if (old self).carries_only(maps) {
       @carries_only(maps) and every envelope in result { is_subset(envelope.report.finished, maps) }
     }
+  }
+
+  claim every envelope in (old self).due_at(now) {
+    faults.separates(envelope.report.from, envelope.to, now)
+      or any arrived in result { identical(arrived, envelope) }
   }
 
   claim if (old self).is_clear_before(now) { @is_clear_before(now + 1) }

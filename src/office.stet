@@ -122,12 +122,45 @@ fn Office.is_over(self) -> Bool {
 fn Office.step(edit self) -> Bool {
   claim @network.is_clear_before(@now + 1)
 
-  for id in 0..@desks.size { @apply_crashes(id) }
-  for envelope in @network.deliver(@faults, @now) { @receive(envelope) }
+  // No computer loses a record, and one that's down gains none.
+  claim @keeps_records_of(old self)
 
+  // A computer has the records of every message that reached it in this tick, and starts none of
+  // those maps.
+  claim @has_taken_in((old @network).due_at(@now))
+  claim every at, event in @events {
+    if at >= (old @events).size and event.action is :started(pick) {
+      @desks.get(event.computer) is some(desk) and not desk.computer.finished.has(pick.map)
+    }
+  }
+
+  spec before = self
+  for id in 0..@desks.size {
+    invariant @keeps_records_of(before) and no_starts_from(@events, before.events.size)
+    invariant every done in 0..id { @desks[done].is_down == @faults.is_down(done, @now) }
+
+    @apply_crashes(id)
+  }
+
+  arriving = @network.deliver(@faults, @now)
+  for at, envelope in arriving {
+    invariant @keeps_records_of(before) and no_starts_from(@events, before.events.size)
+    invariant @knows_who_is_down() and @has_taken_in(arriving[..at])
+
+    @receive(envelope)
+  }
+
+  prove @has_taken_in(before.network.due_at(@now))
   var is_quiet = true
   for id in 0..@desks.size {
     invariant @network.is_clear_before(@now + 1)
+    invariant @keeps_records_of(before) and @knows_who_is_down()
+    invariant @has_taken_in(before.network.due_at(@now))
+    invariant every at, event in @events {
+      if at >= before.events.size and event.action is :started(pick) {
+        event.computer < id and not @desks[event.computer].computer.finished.has(pick.map)
+      }
+    }
 
     if @desks[id].is_down { continue }
     @save_if_rendered(id)
@@ -138,6 +171,33 @@ fn Office.step(edit self) -> Bool {
   }
 
   is_quiet
+}
+
+spec fn no_starts_from(events: [Event], first: Int) -> Bool {
+  every at, event in events { at < first or event.action is not :started(_) }
+}
+
+spec fn Office.knows_who_is_down(self) -> Bool {
+  every id in 0..@desks.size { @desks[id].is_down == @faults.is_down(id, @now) }
+}
+
+spec fn Office.keeps_records_of(self, before: Office) -> Bool {
+  @desks.size == before.desks.size and every id in 0..@desks.size {
+    is_subset(before.desks[id].computer.finished, @desks[id].computer.finished)
+      and if @faults.is_down(id, @now) {
+        is_subset(@desks[id].computer.finished, before.desks[id].computer.finished)
+      }
+  }
+}
+
+// The receiver of each message has its records, unless it's down or cut off from the sender.
+spec fn Office.has_taken_in(self, envelopes: [Envelope]) -> Bool {
+  every envelope in envelopes {
+    @faults.is_down(envelope.to, @now)
+      or @faults.separates(envelope.report.from, envelope.to, @now)
+      or envelope.to < @desks.size
+        and is_subset(envelope.report.finished, @desks[envelope.to].computer.finished)
+  }
 }
 
 // When no computer has anything to say, nothing changes until a message arrives or a computer goes
