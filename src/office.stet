@@ -55,6 +55,14 @@ type Office {
   now: Int = 0,
 }
   claim every desk in @desks { desk.computer.orders.maps == @maps }
+  claim every method {
+    @faults == old @faults and @render_ticks == old @render_ticks
+  }
+
+  // Each computer has its own id and the same orders, which peers need if they're to divide alike.
+  claim every id, desk in @desks {
+    desk.computer.id == id and identical(desk.computer.orders, @desks[0].computer.orders)
+  }
 
   // Every completion record is true, whether a computer holds it or it's still on its way.
   claim every desk in @desks { is_subset(desk.computer.finished, @saved) }
@@ -100,7 +108,15 @@ fn render_ticks_of(scenario: Scenario) -> List<Int> {
 }
 
 fn Office.new(scenario: Scenario, strategy: Strategy) -> Office {
-  claim result.maps == scenario.maps
+  claim result.maps == scenario.maps and result.desks.size == scenario.computers
+
+  // The comparison is fair: the strategy decides the orders, and nothing else.
+  claim result.faults == scenario.faults and result.render_ticks == render_ticks_of(scenario)
+  claim identical(result.network, Network.new(scenario.computers, scenario.links, scenario.seed))
+  claim every desk in result.desks {
+    desk.computer.orders.by_computer
+      == Orders.new(strategy, scenario.maps, scenario.computers, scenario.seed).by_computer
+  }
 
   orders = Frozen.of(Orders.new(strategy, scenario.maps, scenario.computers, scenario.seed))
   Office {

@@ -18,7 +18,17 @@ pub fn Tally.of(events: [Event]) -> Tally {
   // Each tick of rendering is counted once.
   claim result.useful_ticks + result.duplicated_ticks + result.lost_ticks
     == events.sum(event => if event.action is :ended(_, ticks, _) { ticks } else { 0 })
+
+  // And it's counted in the right total.
+  claim result.useful_ticks
+    == events.sum(event => if event.action is :ended(_, ticks, :saved) { ticks } else { 0 })
+  claim result.lost_ticks
+    == events.sum(event => if event.action is :ended(_, ticks, :lost) { ticks } else { 0 })
+
   claim result.finished == events.count(event => event.action is :ended(_, _, :saved))
+  claim result.duplicates
+    == events.count(event => event.action is :ended(_, _, :saved_again | :dropped))
+  claim result.stopped == events.count(event => event.action is :stopped)
 
   var tally = Tally {}
   for event in events {
