@@ -1,4 +1,4 @@
-import ./faults { Crash, Faults, Split }
+import ./faults { Crash, Faults, Span, Split }
 
 // Reads faults in the notation of the command line.
 pub fn faults_of(crashes: [Str] = [], splits: [Str] = []) -> Faults {
@@ -6,4 +6,32 @@ pub fn faults_of(crashes: [Str] = [], splits: [Str] = []) -> Faults {
     crashes: crashes.map(text => Crash.read(text) else panic("not a crash")),
     splits: splits.map(text => Split.read(text) else panic("not a split")),
   }
+}
+
+pub type FewMaps = Int where 0 <= it <= 70
+pub type FewComputers = Int where 1 <= it <= 6
+
+// A crash or a split, in a form that fits an office of any size.
+pub data Mishap { kind: MishapKind, from: u8, length: u8? }
+pub type MishapKind = crash(computer: u8) | split(side_bits: u8) | all_alone
+
+pub fn faults_from(mishaps: [Mishap], computers: Size) -> Faults {
+  var faults = Faults {}
+  for mishap in mishaps {
+    span = Span {
+      from: mishap.from,
+      until: mishap.length.map(length => Size(Int(mishap.from) + 1 + length)),
+    }
+
+    match mishap.kind {
+      :crash(computer) => faults.crashes.push(Crash { computer: computer % computers, span })
+      :split(bits) => {
+        side = List.filled_by(computers, id => Size(id)).filter(id => (Int(bits) >> id) % 2 == 1)
+        faults.splits.push(Split { sides: :groups([side]), span })
+      }
+      :all_alone => faults.splits.push(Split { sides: :all_alone, span })
+    }
+  }
+
+  faults
 }

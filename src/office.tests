@@ -1,5 +1,4 @@
-import ./faults { Crash, Span, Split }
-import ./helpers { faults_of }
+import ./helpers { FewComputers, FewMaps, Mishap, faults_from, faults_of }
 
 fn outcomes(events: [Event], wanted: Outcome) -> Int {
   events.count(event => event.action is :ended(_, _, outcome) and outcome == wanted)
@@ -51,9 +50,6 @@ test "with no maps, everyone stops at once" {
     == [Event { tick: 0, computer: 0, action: :stopped }]
 }
 
-type FewMaps = Int where 0 <= it <= 70
-type FewComputers = Int where 1 <= it <= 6
-
 test "a healthy office renders each map exactly once" (
   strategy: Strategy,
   maps: FewMaps,
@@ -63,31 +59,6 @@ test "a healthy office renders each map exactly once" (
   events = run(Scenario { maps, computers, seed }, strategy)
   expect events.count(event => event.action is :started(_)) == maps
   expect outcomes(events, :saved) == maps and stops(events).size == computers
-}
-
-// A crash or a split, in a form that fits an office of any size.
-data Mishap { kind: MishapKind, from: u8, length: u8? }
-type MishapKind = crash(computer: u8) | split(side_bits: u8) | all_alone
-
-fn faults_from(mishaps: [Mishap], computers: Size) -> Faults {
-  var faults = Faults {}
-  for mishap in mishaps {
-    span = Span {
-      from: mishap.from,
-      until: mishap.length.map(length => Size(Int(mishap.from) + 1 + length)),
-    }
-
-    match mishap.kind {
-      :crash(computer) => faults.crashes.push(Crash { computer: computer % computers, span })
-      :split(bits) => {
-        side = List.filled_by(computers, id => Size(id)).filter(id => (Int(bits) >> id) % 2 == 1)
-        faults.splits.push(Split { sides: :groups([side]), span })
-      }
-      :all_alone => faults.splits.push(Split { sides: :all_alone, span })
-    }
-  }
-
-  faults
 }
 
 // The completion records in a message that reached a computer.

@@ -1,0 +1,233 @@
+// A slow, plain version of a whole run, written from the rules in README.md and NOTES.md. It takes
+// the computers' orders from the program, and shares no other code or constant with it. Keep it so,
+// or one slip would change both.
+import random
+import ./computer { Activity, Pick }
+import ./faults { Span }
+import ./helpers { FewComputers, FewMaps, Mishap, faults_from, faults_of }
+import ./network { Links }
+import ./office { Action, Event, Outcome, Scenario }
+import ./ordering { ComputerId, MapId, Orders, Strategy }
+import ./tally { Tally }
+
+data Message { from: ComputerId, to: ComputerId, records: List<Bool>, activity: Activity }
+data News { activity: Activity, tick: Int }
+
+data Machine {
+  records: List<Bool>,  // By map.
+  activity: Activity = :idle,
+  worked: Int = 0,  // Ticks spent on the current render.
+  news: Map<ComputerId, News> = Map(),
+  booted_at: Int? = 0,  // None while it's down.
+}
+
+data Model {
+  scenario: Scenario,
+  orders: List<List<MapId>>,
+  durations: List<Int>,
+  chance: random.Rng,
+  machines: List<Machine>,
+  messages: Map<Int, List<Message>> = Map(),  // By the tick of arrival.
+  saved: Set<MapId> = Set(),
+  events: List<Event> = [],
+  effort: Int = 0,  // Every tick that any machine has spent rendering.
+  now: Int = 0,
+}
+
+fn play(scenario: Scenario, strategy: Strategy) -> Model {
+  var rng = random.stream(scenario.seed, -2)
+  var model = Model {
+    scenario,
+    orders: Orders.new(strategy, scenario.maps, scenario.computers, scenario.seed).by_computer,
+    durations: List.filled_by(scenario.maps, _ => rng.between(5, 15)),
+    chance: random.stream(scenario.seed, -1),
+    machines: List.filled(scenario.computers, Machine {
+      records: List.filled(scenario.maps, false),
+    }),
+  }
+
+  ids = List.filled_by(scenario.computers, id => Size(id))
+  loop {
+    for id in ids { model.crash_or_restart(id) }
+    for message in model.messages.swap_remove(model.now) else [] { model.deliver(message) }
+    for id in ids {
+      if not model.is_down(id) { model.work(id) }
+    }
+
+    if ids.all(id => model.is_done(id)) { return model }
+    model.now += 1
+  }
+}
+
+fn Model.is_during(self, span: Span) -> Bool {
+  span.from <= @now < (span.until else Int.max_value())
+}
+
+fn Model.is_down(self, id: ComputerId) -> Bool {
+  @scenario.faults.crashes.any(crash => crash.computer == id and @is_during(crash.span))
+}
+
+fn Model.is_done(self, id: ComputerId) -> Bool {
+  @machines[id].activity is :stopped
+    or @scenario.faults.crashes.any(
+      crash => crash.computer == id and crash.span.from <= @now and crash.span.until is none
+    )
+}
+
+fn Model.are_apart(self, a: ComputerId, b: ComputerId) -> Bool {
+  @scenario.faults.splits.any(split => {
+    if not @is_during(split.span) { return false }
+    :groups(groups) = split.sides else return true
+    groups.find_where(group => group.has(a)) != groups.find_where(group => group.has(b))
+  })
+}
+
+fn Model.log(edit self, id: ComputerId, action: Action) {
+  @events.push(Event { tick: @now, computer: id, action })
+}
+
+fn Model.end_render(edit self, id: ComputerId, map: MapId, outcome: Outcome) {
+  @log(id, :ended(map, @machines[id].worked, outcome))
+  @machines[id].activity = :idle
+  @machines[id].worked = 0
+}
+
+fn Model.crash_or_restart(edit self, id: ComputerId) {
+  was_down = @machines[id].booted_at is none
+  if @is_down(id) and not was_down {
+    @log(id, :crashed)
+    if @machines[id].activity is :rendering(map) { @end_render(id, map, :lost) }
+    @machines[id].booted_at = none
+    @machines[id].news = Map()
+  } else if was_down and not @is_down(id) {
+    @log(id, :restarted)
+    @machines[id].booted_at = @now
+  }
+}
+
+fn Model.deliver(edit self, message: Message) {
+  if @is_down(message.to) or @are_apart(message.from, message.to) { return }
+  edit machine = @machines[message.to]
+  machine.news[message.from] = News { activity: message.activity, tick: @now }
+  for map, is_finished in message.records {
+    if is_finished { machine.records[map] = true }
+  }
+
+  if machine.activity is :rendering(map) and machine.records[map] {
+    @end_render(message.to, map, :dropped)
+  }
+}
+
+fn Model.work(edit self, id: ComputerId) {
+  if @machines[id].activity is :rendering(map) and @machines[id].worked == @durations[map] {
+    @machines[id].records[map] = true
+    is_first = @saved.add(map)
+    @end_render(id, map, if is_first { :saved } else { :saved_again })
+  }
+
+  now = @now
+  @machines[id].news.retain((_, news) => now - news.tick < 5)
+  if @machines[id].activity is :idle { @choose(id) }
+  if @machines[id].activity is :rendering(_) {
+    @machines[id].worked += 1
+    @effort += 1
+  }
+
+  if @machines[id].activity is not :stopped
+      or @machines[id].news.any((_, news) => news.activity is not :stopped) {
+    @send(id)
+  }
+}
+
+fn Model.choose(edit self, id: ComputerId) {
+  if not @machines[id].records.has(false) {
+    @machines[id].activity = :stopped
+    @log(id, :stopped)
+  } else if @machines[id].booted_at is some(boot)
+      and @now >= boot + 5
+      and @draft(id) is some(pick) {
+    @machines[id].activity = :rendering(pick.map)
+    @log(id, :started(pick))
+  }
+}
+
+fn Model.draft(self, id: ComputerId) -> Pick? {
+  machine = @machines[id]
+  members = (machine.news.keys() + [id]).sorted()
+  var is_left = machine.records.map(is_finished => not is_finished), share = List<MapId>()
+  for _, news in machine.news {
+    if news.activity is :rendering(map) { is_left[map] = false }
+  }
+
+  remaining = is_left.count(each => each)
+  for turn in 0..remaining {
+    member = members[turn % members.size]
+    map = @orders[member].first_where(each => is_left[each]) else panic("an order lacks a map")
+    is_left[map] = false
+    if member == id { share.push(map) }
+  }
+
+  Pick { map: try share.first(), share: share.size, remaining, members: members.size }
+}
+
+fn Model.send(edit self, from: ComputerId) {
+  for to in 0..@scenario.computers {
+    if to == from or @are_apart(from, to) { continue }
+    if @chance.below(100) < @scenario.links.loss { continue }
+    arrival = @now + 1 + @chance.below(@scenario.links.max_delay)
+    message = Message {
+      from,
+      to,
+      records: @machines[from].records,
+      activity: @machines[from].activity,
+    }
+
+    @messages.get_or_insert(arrival, []).push(message)
+  }
+}
+
+fn expect_same_as_model(scenario: Scenario, strategy: Strategy) {
+  model = play(scenario, strategy)
+  events = office.run(scenario, strategy)
+  expect events == model.events
+
+  // The totals are true of what happened, and not just of the log.
+  tally = Tally.of(events)
+  expect tally.finished == model.saved.size
+  expect tally.useful_ticks == model.saved.keys().sum(map => model.durations[map])
+  expect tally.useful_ticks + tally.duplicated_ticks + tally.lost_ticks == model.effort
+  expect tally.stopped == model.machines.count(machine => machine.activity is :stopped)
+}
+
+// A drawn `Links` often has a delay so long that nothing arrives, so this draws a short one too.
+test "any run is the same as the plain model's" (
+  strategy: Strategy,
+  maps: FewMaps,
+  computers: FewComputers,
+  mishaps: List<Mishap>,
+  links: Links,
+  short_delay: u8?,
+  seed: Int,
+) {
+  max_delay = if short_delay is some(ticks) { 1 + Int(ticks) % 12 } else { links.max_delay }
+  faults = faults_from(mishaps, computers)
+  expect_same_as_model(
+    Scenario { maps, computers, faults, links: Links { ..links, max_delay }, seed },
+    strategy,
+  )
+}
+
+// Every tick of a short job is tried, so faults fall on each start, save and stop. The lengths lie
+// on either side of the time that it takes to give up on a peer.
+test "so is a small job, whenever a crash or a split hits it" {
+  from = each(0..32)
+  span = "{from}-{from + each(1, 4, 5, 6, 40)}"
+  faults = each(
+    faults_of(crashes: ["0@{span}"]),
+    faults_of(crashes: ["2@{span}", "0@{from + 9}"]),
+    faults_of(splits: ["1@{span}"]),
+    faults_of(crashes: ["1@{from + 2}-{from + 4}"], splits: ["0/1@{span}"]),
+  )
+
+  expect_same_as_model(Scenario { maps: 5, computers: 3, faults, seed: from }, :shuffled)
+}
