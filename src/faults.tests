@@ -41,6 +41,7 @@ test "a fault that makes no sense is refused" {
     "1@5-5",
     "1@9-5",
     "-1@5",
+    "+1@5",
     "1@-5",
     "1@2@3",
     "1,1@5",

@@ -57,6 +57,16 @@ test "it exits with 1 if even one of the strategies that ran is left unfinished"
   })
 }
 
+test "a strategy that's named counts toward the exit code, wherever its row is" with scenarios {
+  scenario = "--maps 20 --computers 2 --split all@0-60 --crash 0@110 --crash 1@110"
+  with_tool(() => {
+    result = run_command("{scenario} --strategy opposite --strategy shuffled --strategy grid")
+    expect result.exit_code == 1
+    expect Strategy.all.map(strategy => row_of(result, strategy.name).get(1) else "no row")
+      == ["no row", "20/20", "no row", "19/20", "20/20"]
+  })
+}
+
 test "--delay slows the network, so that peers act on old news" with scenarios {
   with_tool(() => {
     expect row_of(run_command("--delay 6 --strategy same"), "same")
