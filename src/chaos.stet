@@ -60,3 +60,19 @@ test "a made-up fault is one that the user could have written" (
       and groups.flat_map(group => group).sorted() == List.filled_by(computers, id => Size(id))
   }
 }
+
+test "made-up crashes hit every computer, fill the horizon, and are for good about half the time" {
+  crashes = Chaos { computers: 3, horizon: 4, seed: 1 }.crashes(1000)
+  lengths = crashes.filter_map(crash => crash.span.until.map(end => end - crash.span.from))
+  expect Set.of(crashes.map(crash => crash.computer)).keys().sorted() == [0, 1, 2]
+  expect Set.of(crashes.map(crash => crash.span.from)).keys().sorted() == [0, 1, 2, 3]
+  expect Set.of(lengths).keys().sorted() == [1, 2, 3, 4]
+  expect 450 <= lengths.size <= 550
+}
+
+test "a made-up split may group the computers in any way" {
+  splits = Chaos { computers: 4, horizon: 9, seed: 1 }.splits(500)
+
+  // Four computers can be grouped in 15 ways, one of which leaves them all together.
+  expect Set.of(splits.map(split => "{split.sides}")).size == 14
+}

@@ -219,7 +219,7 @@ test "any run is the same as the plain model's" (
 
 // Every tick of a short job is tried, so faults fall on each start, save and stop. The lengths lie
 // on either side of the time that it takes to give up on a peer.
-test "so is a small job, whenever a crash or a split hits it" {
+test "a small job is the same as the model's, whenever a crash or a split hits it" {
   from = each(0..32)
   span = "{from}-{from + each(1, 4, 5, 6, 40)}"
   faults = each(

@@ -61,6 +61,21 @@ test "a healthy office renders each map exactly once" (
   expect outcomes(events, :saved) == maps and stops(events).size == computers
 }
 
+test "a large healthy office duplicates nothing, even with more computers than maps" {
+  scenario = Scenario { maps: each(9, 130), computers: each(17, 66) }
+  events = run(scenario, each(Strategy.all))
+  expect events.count(event => event.action is :started(_)) == scenario.maps
+  expect outcomes(events, :saved) == scenario.maps and stops(events).size == scenario.computers
+}
+
+// A map takes 10 ticks on average, and a last round with too few maps takes as long as a full one.
+test healthy_ticks {
+  0, 8   => 1
+  1, 8   => 11
+  8, 8   => 11
+  300, 8 => 381
+}
+
 // The completion records in a message that reached a computer.
 data Delivery { tick: Int, to: ComputerId, records: List<MapId> }
 data History { events: List<Event>, deliveries: List<Delivery> }

@@ -13,6 +13,24 @@ test "a shuffled order depends on the computer and the seed, and on nothing else
   expect orders[1] == Orders.new(:shuffled, 50, 7, 1).by_computer[1]
 }
 
+test "no two computers share a shuffled order" {
+  expect Set.of(orders_of(:shuffled, 50, 40)).size == 40
+}
+
+test "the plain orders are as described, for an office of any size" (maps: u8, others: u8) {
+  computers = 1 + Int(others) % 40
+  list: List<MapId> = List.filled_by(maps, map => map)
+  expect orders_of(:same, maps, computers) == List.filled(computers, list)
+  for id, order in orders_of(:opposite, maps, computers) {
+    expect order == if id % 2 == 0 { list } else { list.reversed() }
+  }
+
+  for id, order in orders_of(:staggered, maps, computers) {
+    first = id * maps / computers
+    expect order == list[first..] + list[..first]
+  }
+}
+
 test "every order has each map once, even with no maps or more computers than maps" {
   maps: Size = each(0, 1, 2, 7, 100)
   for order in orders_of(each(Strategy.all), maps, each(1, 2, 9)) {
@@ -33,6 +51,22 @@ test "on a grid, any two computers overlap in one map for each pair of lines tha
         }
       }
     }
+  }
+}
+
+test "a larger grid overlaps as little, and a longer list is dealt over it in layers" {
+  (computers, side) = each((3, 3), (13, 13), (14, 17))
+  layers = each(1, 3)
+  orders = orders_of(:grid, layers * side * side, computers)
+  for a in 0..computers {
+    two_lines = Set.of(orders[a][..2 * side * layers])
+    for b in 0..a {
+      expect orders[b][..side * layers].count(map => two_lines.has(map)) == 2 * layers
+    }
+
+    // The maps in one cell come together.
+    expect orders[a].chunks(layers)
+      .all(cell => cell.all(map => (map - cell[0]) % (side * side) == 0))
   }
 }
 
