@@ -35,15 +35,18 @@ pub fn peers_never_start_the_same_map(edit a: Computer, edit b: Computer) -> Pro
   :start(first) = a.tick() else return proof_only(true)
   :start(second) = b.tick() else return proof_only(true)
 
-  // Each took its map from its own seat of the same division.
   shares_of_a = divide(a.orders, a.members(), a.remaining())
   shares_of_b = divide(b.orders, b.members(), b.remaining())
   spec seat_a = a.members().find(a.id) else 0
   spec seat_b = b.members().find(b.id) else 0
+
+  // Each took the first map of the share at its own seat.
   prove a.members()[seat_a] == a.id and shares_of_a[seat_a].first() == first.map
   prove b.members()[seat_b] == b.id and shares_of_b[seat_b].first() == second.map
   prove if a.id != b.id and has_same_view(a, b) { first.map != second.map } by {
     same_view_gives_same_lists(a, b)
+
+    // These are two seats of one division, which puts no map in two shares.
     prove shares_of_a == shares_of_b and seat_a != seat_b
     prove shares_of_a[seat_a].has(first.map) and shares_of_a[seat_b].has(second.map)
   }
