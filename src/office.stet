@@ -169,6 +169,12 @@ fn Office.step(edit self) -> Bool {
   prove @has_taken_in(before.network.due_at(@now))
   var is_quiet = true
   for id in 0..@desks.size {
+    // The prover can find these by itself, but only by a long search.
+    invariant @network.is_clear_before(@now + 1)
+      and @keeps_records_of(before)
+      and @knows_who_is_down()
+      and @has_taken_in(before.network.due_at(@now))
+
     // A computer learns nothing more in this tick once it has decided, so its start stays sound.
     invariant every at, event in @events {
       if at >= before.events.size and event.action is :started(pick) {
