@@ -92,6 +92,7 @@ spec fn nobody_stops_early(events: [Event], maps: Int) -> Bool {
 // Runs until each computer has stopped or is down for good.
 pub fn run(scenario: Scenario, strategy: Strategy) -> List<Event> {
   claim nobody_stops_early(result, scenario.maps)
+  claim before Office.new(given, chosen) { identical(given, scenario) and chosen == strategy }
 
   var office = Office.new(scenario, strategy)
   loop {
