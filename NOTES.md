@@ -12,19 +12,24 @@
 
 ## Rules that must always hold
 1. No computer stops while any map lacks a saved result.
-2. No computer starts a map that it knows is finished.
+2. No computer starts a map that it knows is finished, whether it saved that map or was sent its
+   record.
 3. Peers with the same membership and remaining list divide it identically. Each remaining map goes
-   to exactly one of them, and their shares differ by at most one.
+   to exactly one of them, and their shares differ by at most one. Each starts from its own share,
+   so no two of them start the same map.
 4. If even one computer stays alive, every map gets finished, and every survivor stops.
 5. With no crashes and a perfect network, no effort is duplicated.
 6. The report is true: each tick of rendering is counted once, as useful, duplicated or lost.
 7. The comparison is fair: every strategy meets the same maps, crashes and splits, and the same
    command always prints the same report.
+8. Skipping quiet ticks gives the same run as playing every one.
 
 ## Other rules
 - A map takes 5 to 15 ticks, as the seed decides, and takes the same on every computer.
 - A peer that's silent for 5 ticks counts as unreachable. After it boots or restarts, a computer
   listens for 5 ticks before it starts a map.
+- A computer takes the last report to arrive as a peer's news, even if a slow network has let a
+  newer one overtake it.
 - A crash loses the render in progress, but no completion records. A stopped computer stays stopped.
 - A computer drops a render as soon as it hears that the map is finished. Two that find themselves
   on the same map both carry on until one saves it.

@@ -55,23 +55,57 @@ A computer's rules are in src/computer.stet, src/division.stet and src/ordering.
 src/office.stet and src/network.stet simulate the world around them.
 
 ## What's proved
+These hold for every input, of any call that returns. It isn't proved that a run ends.
+
+**Stopping**
 - In every run, whatever the faults, no computer stops until every map has really been saved.
-- A computer never starts a map that it knows is finished, and never forgets a record. When it's
-  free and knows that every map is saved, it stops.
-- A division gives each remaining map to exactly one member, and shares differ by at most one. It's
-  a pure function of the job's orders, the members and the remaining list, so it's the same for
-  every peer that has the same ones. Working out those lists, and taking one's own share, is only
-  tested.
-- Every strategy's order has every map.
-- The totals agree with the run's log: the finished maps are its first saves, and useful, duplicated
-  and lost ticks add up to all of its rendering. Which total a render belongs to, the log's ticks
-  and the printing are only tested.
+- A free computer that knows that every map is saved does stop.
+
+**Starting**
+- A computer never starts a map that it knows is finished, and never forgets a record.
+- It knows what it was told. If a message is due and its receiver is up and not cut off from the
+  sender, the receiver gets its records, and starts none of those maps in that tick or later. A
+  computer that's down learns nothing. Who is down or cut off in a given tick is only tested, and
+  so is the sending of messages.
+
+**Dividing**
+- A division gives each remaining map to exactly one member, and shares differ by at most one.
+- A computer's members are exactly itself and the peers that it has heard lately. Its remaining maps
+  are exactly those that it has no record of, and that none of those peers was rendering when last
+  heard. That "lately" means 5 ticks is only tested.
+- All the computers in a run have the same orders, and every order has every map.
+- Peers with the same members and remaining maps divide them identically. Each starts only the first
+  map of its own share, so two of them never start the same map. Peers whose news differs still can.
+- Once it has listened after booting, a free computer with work in its share starts it. While a map
+  remains, it waits only if it has a member with a lower id.
+
+**Simulating and reporting**
+- The scenario has the maps, computers, delay, loss and seed that the options give, with the faults
+  that were written out and the right number of random ones. Reading the options is only tested.
+- Every strategy meets that same scenario, with the same faults and the same time for each map.
+- Skipping quiet ticks passes over no message, crash or restart. That the run is otherwise the same
+  is only tested.
+- The counts of finished maps, duplicates and stopped computers agree with the run's log, and each
+  render's ticks go into the right one of useful, duplicated and lost. That the log has every
+  render, with its true length and outcome, is only tested.
+- The exit code for a table is 0 if every row finished every map, and otherwise 1. That it's worked
+  out from all the printed rows is only tested.
 
 ## What's only tested
-- Every survivor stops, so the job is finished if one computer stays alive. This is tried on
-  generated crashes, splits, delays and losses, by an audit of the log.
+Besides the parts named above:
+- Every survivor stops, so the job is finished if one computer stays alive. src/office.tests tries
+  this on generated crashes, splits, delays and losses. It audits each start, drop and stop against
+  the records that were delivered, and compares each run with one that plays every tick.
 - With no faults, no loss and a delay of 1, nothing is duplicated.
+- A whole run has the same log as a slow, plain version of the rules, and the totals match that
+  version's own count of the effort. It's in src/model.tests, and shares only the orders.
 - The draft follows each member's order, and the orders are the ones described above.
-- The network's behavior, the options, and that a command always prints the same report.
+- The network's delays and losses, the notation for faults, and the spread of random ones.
+- The printing, "overhead" and "done at", exit codes 2 and 3, and that a command always prints the
+  same report.
 
-Indexes and arithmetic that the compiler couldn't prove safe are checked at run time.
+## What's checked at run time
+Indexes and arithmetic that the compiler couldn't prove safe are checked as the program runs. So are
+two assumptions: that a computer is one of its own members, and that a quiet run which isn't over
+has a crash or a restart ahead of it. Nothing checks that a job fits in memory, and one with
+hundreds of millions of maps may not.
