@@ -67,6 +67,15 @@ test "a strategy that's named counts toward the exit code, wherever its row is" 
   })
 }
 
+// Each gets through about 215 of the 300 maps, of which two random orders would share about 155.
+test "on a grid, two computers that are long apart don't repeat nearly all of each other's work"
+    with scenarios {
+  with_tool(() => {
+    row = row_of(run_command("--computers 2 --split all@0-2200 --strategy grid"), "grid")
+    expect row[2].to_int() is some(duplicates) and duplicates <= 170
+  })
+}
+
 test "--delay slows the network, so that peers act on old news" with scenarios {
   with_tool(() => {
     expect row_of(run_command("--delay 6 --strategy same"), "same")

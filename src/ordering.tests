@@ -73,3 +73,10 @@ test "a larger grid overlaps as little, and a longer list is dealt over it in la
 test "on a grid, no two computers start with the same map" {
   expect Set.of(orders_of(:grid, 300, 8).map(order => order[0])).size == 8
 }
+
+test "on a grid, no two of 50 computers share half of their first 75 maps" {
+  starts = orders_of(:grid, 300, 50).map(order => Set.of(order[..75]))
+  for a in 0..50 {
+    for b in 0..a { expect 2 * starts[a].intersection(starts[b]).size < 75 }
+  }
+}
