@@ -80,3 +80,48 @@ test "on a grid, no two of 50 computers share half of their first 75 maps" {
     for b in 0..a { expect 2 * starts[a].intersection(starts[b]).size < 75 }
   }
 }
+
+// Returns how far two orders ever get above the overlap that random ones would have on average,
+// which is done * done / maps when each computer has done that many.
+fn excess_overlap(first: [MapId], second: [MapId]) -> Int {
+  var visits = List.filled(first.size, 0), shared = 0, excess = 0
+  for done in 1..=first.size {
+    for map in [first[done - 1], second[done - 1]] {
+      visits[map] += 1
+      if visits[map] == 2 { shared += 1 }
+    }
+
+    excess = max(excess, shared - done * done / first.size)
+  }
+
+  excess
+}
+
+expect excess_overlap([0, 1, 2, 3], [0, 1, 2, 3]) == 1
+expect excess_overlap([0, 1, 2, 3], [3, 2, 1, 0]) == 0
+
+// The overlap of random orders has a standard deviation of at most a quarter of the square root of
+// the maps, so chance alone doesn't reach this limit.
+fn expect_no_unlucky_pair(maps: Size, computers: Size, seed: Int) {
+  orders = Orders.new(:grid, maps, computers, seed).by_computer
+  for a in 0..computers {
+    for b in 0..a {
+      expect excess_overlap(orders[a], orders[b]) <= 2 * maps.isqrt()
+    }
+  }
+}
+
+type ManyMaps = Int where 0 <= it <= 1000
+type ManyComputers = Int where 1 <= it <= 60
+
+test "on a grid of any size, no pair ever overlaps much more than random orders do" (
+  maps: ManyMaps,
+  computers: ManyComputers,
+  seed: Int,
+) {
+  expect_no_unlucky_pair(maps, computers, seed)
+}
+
+test "the grid has no unlucky pair in a small office or a crowded one" {
+  expect_no_unlucky_pair(each(120, 300, 900), each(2, 3, 8, 50), 1)
+}
