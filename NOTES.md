@@ -34,6 +34,9 @@
 - A computer drops a render as soon as it hears that the map is finished. Two that find themselves
   on the same map both carry on until one saves it.
 - A computer with an empty share waits, even if the last maps went to peers that are still busy.
+- The grid's side is the largest prime whose square the maps fill, and at least 3. That's 17 for 300
+  maps. If there are more computers than that, each further team of as many gets its own square,
+  shuffled by the seed, so computers in different teams overlap as shuffled orders do.
 - A fault written `@40-90` covers ticks 40 to 89, and one written `@40` never ends.
 - The computers that a split doesn't name form one more group. Splits that overlap all apply.
 - A message is lost if a split separates its ends when it's sent or when it arrives, or if its

@@ -16,7 +16,7 @@ Build it with `stet build`, and then:
     opposite    300/300         105              1019     33.2%           9      631      7/8
     staggered   300/300           9                70      2.3%          11      491      7/8
     shuffled    300/300          47               502     16.4%          21      559      7/8
-    grid        300/300          67               633     20.6%           9      570      7/8
+    grid        300/300          61               613     20.0%          23      563      7/8
 
 Here 0 to 3 are cut off from the rest until tick 400, computer 2 dies at tick 100, and 5 is down
 from 50 to 300. More to try, and `--help` lists every option:
@@ -49,7 +49,7 @@ and it starts the first map of its share. Alone, that's just the next map in its
 | opposite | From the top or the bottom. It's ideal for one even and one odd computer. |
 | staggered | From its own starting point, wrapping around. It's usually the best, until a computer runs into its neighbor's work. |
 | shuffled | At random. |
-| grid | Along parallel lines through a square of maps, each at its own slope, so that no pair overlaps much. |
+| grid | Along parallel lines through a square of maps, each at its own slope, so that no pair overlaps much more than two random orders do on average. |
 
 A computer's rules are in src/computer.stet, src/division.stet and src/ordering.stet.
 src/office.stet and src/network.stet simulate the world around them.

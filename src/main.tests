@@ -22,7 +22,7 @@ test "the whole report, for two computers that are apart for a while" with scena
         opposite      20/20           0                 0      0.0%           7      133      1/2
         staggered     20/20           0                 0      0.0%           2      128      1/2
         shuffled      20/20           2                14      7.1%           7      147      1/2
-        grid          20/20           0                 0      0.0%           5      131      1/2
+        grid          20/20           0                 0      0.0%           2      128      1/2
 
         """,
     }
@@ -52,13 +52,13 @@ test "it exits with 1 if even one of the strategies that ran is left unfinished"
     result = run_command(scenario)
     expect result.exit_code == 1
     expect row_of(result, "same") == ["same", "17/20", "6", "56", "35.7%", "17", "never", "0/2"]
-    expect row_of(result, "grid") == ["grid", "20/20", "0", "0", "0.0%", "0", "109", "2/2"]
+    expect row_of(result, "grid") == ["grid", "20/20", "0", "0", "0.0%", "0", "111", "2/2"]
     expect run_command("{scenario} --strategy grid --strategy opposite").exit_code == 0
   })
 }
 
 test "a strategy that's named counts toward the exit code, wherever its row is" with scenarios {
-  scenario = "--maps 20 --computers 2 --split all@0-60 --crash 0@110 --crash 1@110"
+  scenario = "--maps 20 --computers 2 --split all@0-60 --crash 0@112 --crash 1@112"
   with_tool(() => {
     result = run_command("{scenario} --strategy opposite --strategy shuffled --strategy grid")
     expect result.exit_code == 1

@@ -58,31 +58,43 @@ fn order_for(
       rng.shuffle(edit order)
     }
     :grid => {
-      side = prime_at_least(computers)
-      order.sort_by(map => place_in_sweep(map, computer, side))
+      // A square has only `side` slopes, so each further team of that many computers deals the
+      // maps onto it in a random way of its own, drawn from the stream of its first computer.
+      side = side_of_square(maps)
+      slope = computer % side
+      var dealt_at = copy order
+      if computer >= side {
+        var rng = random.stream(seed, computer - slope)
+        rng.shuffle(edit dealt_at)
+      }
+
+      order.sort_by(map => place_in_sweep(dealt_at[map], slope, side))
     }
   }
 
   order
 }
 
-// Deals the maps onto a square whose edges wrap around, and returns which of the parallel lines of
-// this slope a map is on, and how far along it. The side is prime, so two lines of different slopes
-// cross in exactly one cell. That leaves no unlucky pair of computers, as staggered's neighbors
-// are: when any two have swept a and b lines, they've overlapped in just a * b cells.
-fn place_in_sweep(map: MapId, slope: Int, side: Int) -> (Int, Int) {
-  x = map % side
-  y = map / side % side
+// The maps are dealt, row by row and in layers, onto a square whose edges wrap around. For the one
+// that's dealt at this position, returns which of the parallel lines of this slope it's on, and how
+// far along it. The side is prime, so two lines of different slopes cross in exactly one cell. That
+// leaves no unlucky pair of computers, as staggered's neighbors are: when any two have swept a and
+// b lines, they've overlapped in just a * b cells.
+fn place_in_sweep(position: Size, slope: Int, side: Int) -> (Int, Int) {
+  x = position % side
+  y = position / side % side
 
   // The offsets keep the first lines from all crossing in one cell, and from starting where they
   // cross.
   ((y - slope * x - slope * slope).floor_mod(side), (x + 2 * slope) % side)
 }
 
-fn prime_at_least(low: Int) -> Int {
-  var candidate = max(low, 2)
-  while not is_prime(candidate) { candidate += 1 }
-  candidate
+// Returns the side of the largest prime square that the maps fill, so that each cell has about the
+// same few maps. It's at least 3, since the offsets of a sweep need an odd side.
+fn side_of_square(maps: Size) -> Int {
+  var side = max(maps.isqrt(), 3)
+  while not is_prime(side) { side -= 1 }
+  side
 }
 
 fn is_prime(number: Int) -> Bool {

@@ -38,7 +38,14 @@ test "every order has each map once, even with no maps or more computers than ma
   }
 }
 
-expect [1, 2, 3, 4, 8, 24, 49].map(low => prime_at_least(low)) == [2, 2, 3, 5, 11, 29, 53]
+test side_of_square {
+  0    => 3
+  24   => 3
+  25   => 5
+  120  => 7
+  300  => 17
+  2500 => 47
+}
 
 test "on a grid, any two computers overlap in one map for each pair of lines that they've swept" {
   orders = orders_of(:grid, 49, 6)  // The side is 7.
@@ -55,8 +62,8 @@ test "on a grid, any two computers overlap in one map for each pair of lines tha
 }
 
 test "a larger grid overlaps as little, and a longer list is dealt over it in layers" {
-  (computers, side) = each((3, 3), (13, 13), (14, 17))
-  layers = each(1, 3)
+  (computers, side) = each((3, 3), (7, 7), (13, 13), (14, 17))
+  layers = if side <= 7 { each(1, 2) } else { 1 }  // Any more maps would get a larger square.
   orders = orders_of(:grid, layers * side * side, computers)
   for a in 0..computers {
     two_lines = Set.of(orders[a][..2 * side * layers])
@@ -124,4 +131,16 @@ test "on a grid of any size, no pair ever overlaps much more than random orders 
 
 test "the grid has no unlucky pair in a small office or a crowded one" {
   expect_no_unlucky_pair(each(120, 300, 900), each(2, 3, 8, 50), 1)
+}
+
+test "each team on a crowded grid has a square of its own, and overlaps as little on it" {
+  orders = orders_of(:grid, 25, 15)  // The side is 5.
+  expect Set.of(orders).size == 15
+  for team in orders.chunks(5) {
+    for a in 0..5 {
+      for b in 0..a {
+        expect team[a][..10].count(map => team[b][..15].has(map)) == 2 * 3
+      }
+    }
+  }
 }
