@@ -77,6 +77,11 @@ pub fn Computer.hear(edit self, report: Report) {
   // The report becomes the news of its sender, and of nobody else.
   claim @peers[report.from] == Peer { activity: report.activity, heard_at: @uptime }
   claim every id, peer in @peers { id == report.from or peer == (old @peers)[id] }
+  claim @uptime == old @uptime
+
+  // It ends a render of a finished map, and nothing else. So a stopped computer stays stopped.
+  claim @activity
+    == if (old @activity) is :rendering(map) and @finished.has(map) { :idle } else { old @activity }
 
   @finished.add_all(report.finished)
   @peers[report.from] = Peer { activity: report.activity, heard_at: @uptime }
@@ -89,6 +94,9 @@ pub fn Computer.record_saved(edit self, map: MapId) {
   claim every other: Int {
     @finished.has(other) == (other == map or (old @finished).has(other))
   }
+
+  // It frees the computer, and leaves its news of peers as it was.
+  claim @activity is :idle and @peers == old @peers and @uptime == old @uptime
 
   @finished.add(map)
   @activity = :idle
