@@ -98,7 +98,7 @@ pub fn run(scenario: Scenario, strategy: Strategy) -> List<Event> {
   loop {
     is_quiet = office.step()
     if office.is_over() { return office.events }
-    office.now = if is_quiet { office.next_disturbance() } else { office.now + 1 }
+    office.advance_clock(is_quiet)
   }
 }
 
@@ -219,6 +219,19 @@ spec fn Office.has_taken_in(self, envelopes: [Envelope]) -> Bool {
       or envelope.to < @desks.size
         and is_subset(envelope.report.finished, @desks[envelope.to].computer.finished)
   }
+}
+
+// Moves on to the next tick that has to be played.
+fn Office.advance_clock(edit self, is_quiet: Bool) {
+  proved require @network.is_clear_before(@now + 1)
+  claim @now > old @now and (is_quiet or @now == old @now + 1)
+
+  // The clock passes no crash or restart.
+  claim every tick in (old @now)..@now {
+    every id in 0..@desks.size { @faults.is_down(id, tick) == @faults.is_down(id, old @now) }
+  }
+
+  @now = if is_quiet { @next_disturbance() } else { @now + 1 }
 }
 
 // When no computer has anything to say, nothing changes until a message arrives or a computer goes
