@@ -9,6 +9,14 @@
   would redo everything that it had missed.
 - **Is a map that a peer is rendering part of the remaining list?** We say no, for as long as that
   peer can be heard. It comes back to the list if the peer goes quiet.
+- **Should a late report replace newer news of its sender?** Today it does, so a computer can start
+  a map that it has been told a peer is rendering. Numbering the reports would prevent that. It
+  would cut the average duplicates of `same` from 12 to 10 with `--delay 3`, and from 85 to 48 with
+  `--delay 10`.
+- **Should a busy peer be dealt the last maps?** Today it is, and a free computer with an empty
+  share waits. That draws out the end in a large office: 300 maps on 100 healthy computers are done
+  at about tick 80, where an even spread of the work would be done at about 40. The alternative is
+  to deal to free members first, but then peers must also agree on who is free to divide alike.
 
 ## Rules that must always hold
 1. No computer stops while any map lacks a saved result.
@@ -28,12 +36,9 @@
 - A map takes 5 to 15 ticks, as the seed decides, and takes the same on every computer.
 - A peer that's silent for 5 ticks counts as unreachable. After it boots or restarts, a computer
   listens for 5 ticks before it starts a map.
-- A computer takes the last report to arrive as a peer's news, even if a slow network has let a
-  newer one overtake it.
 - A crash loses the render in progress, but no completion records. A stopped computer stays stopped.
 - A computer drops a render as soon as it hears that the map is finished. Two that find themselves
   on the same map both carry on until one saves it.
-- A computer with an empty share waits, even if the last maps went to peers that are still busy.
 - The grid's side is the largest prime whose square the maps fill, and at least 3. That's 17 for 300
   maps. If there are more computers than that, each further team of as many gets its own square,
   shuffled by the seed, so computers in different teams overlap as shuffled orders do.
@@ -42,6 +47,7 @@
 - A message is lost if a split separates its ends when it's sent or when it arrives, or if its
   receiver is down then.
 - A random fault begins within about the time that a healthy run takes, and lasts up to as long.
-  About half of the random crashes are for good, so they may leave no survivor.
+  About half of the random crashes are for good, so they may leave no survivor. One may also hit a
+  computer that's down already, and change nothing.
 - A run ends when every computer has stopped or is down for good.
 - Counts of maps, computers and random faults must fit in 32 bits, and ticks go up to 2^56.

@@ -35,7 +35,7 @@ from 50 to 300. More to try, and `--help` lists every option:
 | stopped | Computers that learned that the job was done |
 
 It exits with 0 if every strategy finished every map, 1 if all the computers died first, 2 for a bad
-option, and 3 if the report couldn't be written.
+option, 3 if the report couldn't be written, and 102 if it was refused more memory.
 
 ## How it works
 In each tick, a computer broadcasts its completion records and the map that it's rendering. Its
@@ -55,7 +55,9 @@ A computer's rules are in src/computer.stet, src/division.stet and src/ordering.
 src/office.stet and src/network.stet simulate the world around them.
 
 ## What's proved
-These hold for every input, of any call that returns. It isn't proved that a run ends.
+These hold for every input, of any call that returns. It isn't proved that a run ends. What a
+computer does in its turn is proved, but it's only tested that each one that's up gets a turn in
+every tick, and is told correctly what its peers were rendering.
 
 **Stopping**
 - In every run, whatever the faults, no computer stops until every map has really been saved.
@@ -82,7 +84,9 @@ These hold for every input, of any call that returns. It isn't proved that a run
 **Simulating and reporting**
 - The scenario has the maps, computers, delay, loss and seed that the options give, with the faults
   that were written out and the right number of random ones. Reading the options is only tested.
-- Every strategy meets that same scenario, with the same faults and the same time for each map.
+- Every strategy is given that same scenario, with the same faults and the same time for each map.
+  That a render then takes that time, and that each row is run with the strategy that it names, is
+  only tested.
 - Skipping quiet ticks passes over no message, crash or restart. That the run is otherwise the same
   is only tested.
 - The counts of finished maps, duplicates and stopped computers agree with the run's log, and each
@@ -99,7 +103,8 @@ Besides the parts named above:
 - With no faults, no loss and a delay of 1, nothing is duplicated.
 - A whole run has the same log as a slow, plain version of the rules, and the totals match that
   version's own count of the effort. It's in src/model.tests, and shares only the orders.
-- The draft follows each member's order, and the orders are the ones described above.
+- The draft follows each member's order, and the orders are the ones described above. On the grid,
+  every pair's overlap is checked after every map, for up to 1,000 maps and 60 computers.
 - The network's delays and losses, the notation for faults, and the spread of random ones.
 - The printing, "overhead" and "done at", exit codes 2 and 3, and that a command always prints the
   same report.
@@ -107,5 +112,12 @@ Besides the parts named above:
 ## What's checked at run time
 Indexes and arithmetic that the compiler couldn't prove safe are checked as the program runs. So are
 two assumptions: that a computer is one of its own members, and that a quiet run which isn't over
-has a crash or a restart ahead of it. Nothing checks that a job fits in memory, and one with
-hundreds of millions of maps may not.
+has a crash or a restart ahead of it.
+
+## How large a job can be
+Hundreds of maps on a hundred computers take seconds at most. Nothing checks that a larger job fits
+in memory, or will end soon:
+- Time grows with the square of the maps. 10,000 take about 5 seconds, and 20,000 about 20.
+- Time and memory grow with the square of the computers. 2,000 take about 140 MB.
+- Late reports make stopped computers answer, so a huge delay is costly during a long outage.
+  `--computers 20 --delay 100000 --crash 1@0-1000000` takes about 30 seconds and 430 MB.
