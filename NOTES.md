@@ -1,22 +1,10 @@
 # Notes
 
 ## Open questions about the spec
-- **Can a saved result be lost?** The spec doesn't say where a cut-off computer saves. We take a
-  save to be permanent, even if that computer never comes back. If results could die with their
-  computer, a completion record would no longer be a reason to stop.
-- **Does a stopped computer go silent?** We say no. It renders nothing more, but it still sends its
-  records while it can hear a peer that's working. Otherwise a peer that was cut off at the end
-  would redo everything that it had missed.
-- **Is a map that a peer is rendering part of the remaining list?** We say no, for as long as that
-  peer can be heard. It comes back to the list if the peer goes quiet.
 - **Should a late report replace newer news of its sender?** Today it does, so a computer can start
   a map that it has been told a peer is rendering. Numbering the reports would prevent that. It
   would cut the average duplicates of `same` from 12 to 10 with `--delay 3`, and from 85 to 48 with
   `--delay 10`.
-- **Should a busy peer be dealt the last maps?** Today it is, and a free computer with an empty
-  share waits. That draws out the end in a large office: 300 maps on 100 healthy computers are done
-  at about tick 80, where an even spread of the work would be done at about 40. The alternative is
-  to deal to free members first, but then peers must also agree on who is free to divide alike.
 
 ## Rules that must always hold
 1. No computer stops while any map lacks a saved result.
@@ -37,6 +25,13 @@
 - A peer that's silent for 5 ticks counts as unreachable. After it boots or restarts, a computer
   listens for 5 ticks before it starts a map.
 - A crash loses the render in progress, but no completion records. A stopped computer stays stopped.
+- A saved result is permanent, even if the computer that saved it never comes back.
+- A stopped computer renders nothing more, but it still sends its records while it has news of a
+  peer that's working.
+- A map that a reachable peer is rendering isn't in the remaining list. It comes back to the list if
+  the peer goes quiet.
+- A busy peer is still dealt its share of the last maps, because a division must depend only on the
+  members and the remaining list. A free computer with an empty share waits.
 - A computer drops a render as soon as it hears that the map is finished. Two that find themselves
   on the same map both carry on until one saves it.
 - The grid's side is the largest prime whose square the maps fill, and at least 3. That's 17 for 300
@@ -50,4 +45,5 @@
   About half of the random crashes are for good, so they may leave no survivor. One may also hit a
   computer that's down already, and change nothing.
 - A run ends when every computer has stopped or is down for good.
-- Counts of maps, computers and random faults must fit in 32 bits, and ticks go up to 2^56.
+- Counts of maps, computers and random faults must fit in 32 bits, and ticks go up to 2^56. There
+  are no further limits on size.

@@ -27,12 +27,17 @@ from 50 to 300. More to try, and `--help` lists every option:
 
 | Column | Meaning |
 |-|-|
-| finished | Maps with a saved result |
+| finished | Maps with a saved result. A result is permanent, even if the computer that saved it never comes back |
 | duplicates, duplicated ticks | Renders, whole or dropped partway, of a map that another computer saved first, and the time they took |
 | overhead | Duplicated ticks as a share of the ticks that went into first results |
 | lost ticks | Rendering that a crash cut short |
 | done at | The tick in which every map had a result, though no computer may know it yet |
 | stopped | Computers that learned that the job was done |
+
+Expect "done at" to be later in a large office than an even spread of the work would give. A busy
+computer is still dealt its share of the last maps, and free ones wait for it. With `--computers 100`
+and no faults, the 300 maps are done at tick 75 to 85, by strategy, where an even spread would be
+done at about 40.
 
 It exits with 0 if every strategy finished every map, 1 if all the computers died first, 2 for a bad
 option, 3 if the report couldn't be written, and 102 if it was refused more memory.
