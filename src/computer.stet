@@ -1,7 +1,8 @@
 // The rules that every computer follows. A computer sees nothing but the reports that reach it.
 //
 // In each tick, whatever drives it calls `hear` for each report that has arrived, `record_saved` if
-// a render has been saved, and then `tick`. Last, it sends `report` to every other computer.
+// a render has been saved, and then `tick`. Last, it sends `report` to every other computer. For
+// ticks that it skips, it calls `pass_time`.
 import bitset { BitSet }
 import ./division { divide }
 import ./ordering { ComputerId, MapId, Orders }
@@ -113,6 +114,21 @@ pub fn Computer.crash(edit self) {
   @uptime = 0
 }
 
+// Forgets the peers that have been silent for too long once these ticks have passed.
+pub fn Computer.pass_time(edit self, ticks: Int) {
+  claim identical(@finished, old @finished) and @activity == old @activity
+  claim @uptime == old @uptime + ticks
+  claim every id, peer in old @peers {
+    @peers[id]
+      == if peer is some(news) and @uptime - news.heard_at <= patience { peer } else { none }
+  }
+
+  @uptime += ticks
+  for edit peer in @peers {
+    if peer is some(news) and @uptime - news.heard_at > patience { peer = none }
+  }
+}
+
 pub fn Computer.tick(edit self) -> Decision {
   claim identical(@finished, old @finished)
   claim match result {
@@ -154,11 +170,7 @@ pub fn Computer.tick(edit self) -> Decision {
       == if peer is some(news) and @uptime - news.heard_at <= patience { peer } else { none }
   }
 
-  @uptime += 1
-  for edit peer in @peers {
-    if peer is some(news) and @uptime - news.heard_at > patience { peer = none }
-  }
-
+  @pass_time(1)
   if @activity is not :idle { return :carry_on }
   if @finished.complement(@orders.maps).is_empty() {
     @activity = :stopped

@@ -231,11 +231,17 @@ fn Office.advance_clock(edit self, is_quiet: Bool) {
     every id in 0..@desks.size { @faults.is_down(id, tick) == @faults.is_down(id, old @now) }
   }
 
-  @now = if is_quiet { @next_disturbance() } else { @now + 1 }
+  next = if is_quiet { @next_disturbance() } else { @now + 1 }
+  skipped = next - @now - 1
+  for edit desk in @desks {
+    if skipped > 0 and not desk.is_down { desk.computer.pass_time(skipped) }
+  }
+
+  @now = next
 }
 
-// When no computer has anything to say, nothing changes until a message arrives or a computer goes
-// down or comes back. Skipping to that tick makes an outage of any length quick to simulate.
+// When no computer has anything to say, news only grows old until a message arrives or a computer
+// goes down or comes back. Skipping to that tick makes an outage of any length quick to simulate.
 fn Office.next_disturbance(self) -> Int {
   proved require @network.is_clear_before(@now + 1)
   claim result > @now and @network.is_clear_before(result)

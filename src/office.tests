@@ -194,3 +194,27 @@ test "skipping the quiet ticks gives the same run as playing them all" {
 
   check_run(scenario, :same)
 }
+
+// A difference in what a computer remembers may take a rare message to show in the log.
+test "skipping the quiet ticks leaves each computer as playing them all would" {
+  scenario = Scenario {
+    maps: 2,
+    computers: 3,
+    faults: faults_of(crashes: ["1@0-150"]),
+    links: Links { max_delay: each(1, 8, 30, 200) },
+    seed: each(1..=4),
+  }
+
+  var skipping = Office.new(scenario, :same), playing = Office.new(scenario, :same)
+  loop {
+    is_quiet = skipping.step()
+    if skipping.is_over() { return }
+    skipping.advance_clock(is_quiet)
+    while playing.now < skipping.now {
+      _ = playing.step()
+      playing.now += 1
+    }
+
+    expect skipping.desks == playing.desks
+  }
+}
