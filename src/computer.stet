@@ -16,13 +16,18 @@ const patience = 5
 pub type Activity = idle | rendering(MapId) | stopped
 
 // The only message. It carries all of the sender's records, so one that's lost needs no retry.
-pub data Report { from: ComputerId, finished: BitSet, activity: Activity }
+// `sent_at` puts one sender's reports in order. It's a tick, since a crash would reset an uptime.
+pub data Report { from: ComputerId, sent_at: Int, finished: BitSet, activity: Activity }
 
 // A map to start, with the sizes of the division that it came from.
 pub data Pick { map: MapId, share: Size, remaining: Size, members: Size }
 pub type Decision = carry_on | start(Pick) | stop
 
-type Peer { activity: Activity, heard_at: Int }
+type Peer {
+  activity: Activity,
+  sent_at: Int,   // When the peer said so.
+  heard_at: Int,  // This computer's uptime when it last got any report from the peer.
+}
 
 pub type Computer {
   pub readonly id: ComputerId,
@@ -41,6 +46,13 @@ pub type Computer {
 
   // It never works on a map that it knows is finished.
   claim if @activity is :rendering(map) { map < @orders.maps and not @finished.has(map) }
+
+  // While it has news of a peer, that's never replaced by something that the peer said earlier.
+  claim every method {
+    every id, peer in old @peers {
+      if peer is some(before) and @peers[id] is some(after) { after.sent_at >= before.sent_at }
+    }
+  }
 
 // A computer's members are itself and the peers that it has news of.
 pub spec fn Computer.has_member(self, id: Int) -> Bool {
@@ -75,8 +87,18 @@ pub fn Computer.hear(edit self, report: Report) {
     @finished.has(map) == ((old @finished).has(map) or report.finished.has(map))
   }
 
-  // The report becomes the news of its sender, and of nobody else.
-  claim @peers[report.from] == Peer { activity: report.activity, heard_at: @uptime }
+  // Late or not, the report counts as hearing from its sender.
+  claim @has_member(report.from) and @peers[report.from]?.heard_at == @uptime
+
+  // The computer believes whichever was sent later, the report or the news that it had.
+  claim @peers[report.from] is some(after)
+    and if (old @peers)[report.from] is some(before) and before.sent_at > report.sent_at {
+      after.activity == before.activity and after.sent_at == before.sent_at
+    } else {
+      after.activity == report.activity and after.sent_at == report.sent_at
+    }
+
+  // The report says nothing of what anybody else is doing.
   claim every id, peer in @peers { id == report.from or peer == (old @peers)[id] }
   claim @uptime == old @uptime
 
@@ -85,7 +107,12 @@ pub fn Computer.hear(edit self, report: Report) {
     == if (old @activity) is :rendering(map) and @finished.has(map) { :idle } else { old @activity }
 
   @finished.add_all(report.finished)
-  @peers[report.from] = Peer { activity: report.activity, heard_at: @uptime }
+  @peers[report.from] = Peer {
+    activity: report.activity,
+    sent_at: report.sent_at,
+    heard_at: @uptime,
+  }
+
   if @activity is :rendering(map) and @finished.has(map) { @activity = :idle }
 }
 
@@ -243,9 +270,12 @@ fn Computer.remaining(self) -> List<MapId> {
 }
 
 // Returns what to tell the others. A stopped computer speaks only while a peer still needs it.
-pub fn Computer.report(self) -> Report? {
+pub fn Computer.report(self, now: Int) -> Report? {
   claim if result is some(report) {
-    report.from == @id and identical(report.finished, @finished) and report.activity == @activity
+    report.from == @id
+      and report.sent_at == now
+      and identical(report.finished, @finished)
+      and report.activity == @activity
   }
 
   // It's silent only if it has stopped, and so has every peer that it has news of.
@@ -256,5 +286,5 @@ pub fn Computer.report(self) -> Report? {
 
   is_needed = @peers.any(peer => peer is some(news) and news.activity is not :stopped)
   if @activity is :stopped and not is_needed { return none }
-  Report { from: @id, finished: @finished, activity: @activity }
+  Report { from: @id, sent_at: now, finished: @finished, activity: @activity }
 }

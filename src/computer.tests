@@ -8,8 +8,13 @@ fn ready(id: ComputerId) -> Computer {
   computer
 }
 
-fn news(from: ComputerId, finished: [MapId], activity: Activity = :idle) -> Report {
-  Report { from, finished: BitSet.of(finished), activity }
+fn news(
+  from: ComputerId,
+  finished: [MapId],
+  activity: Activity = :idle,
+  sent_at: Int = 0,
+) -> Report {
+  Report { from, sent_at, finished: BitSet.of(finished), activity }
 }
 
 test "a computer that's alone renders every map, and only then stops" {
@@ -70,12 +75,51 @@ test "a stopped computer answers a working peer, and otherwise stays quiet" {
   var computer = booted(0)
   computer.hear(news(1, [0, 1, 2, 3], :stopped))
   expect computer.tick() == :stop
-  expect computer.report() is none
+  expect computer.report(0) is none
 
   computer.hear(news(2, []))
   expect computer.tick() == :carry_on
-  expect computer.report()?.finished.list() == [0, 1, 2, 3]
+  expect computer.report(1)?.finished.list() == [0, 1, 2, 3]
 
   for _ in 0..patience { _ = computer.tick() }
-  expect computer.report() is none
+  expect computer.report(1 + patience) is none
+}
+
+test "two reports from a peer leave a computer the same, whichever arrives first" {
+  activities = [Activity.idle, Activity.rendering(2), Activity.rendering(3), Activity.stopped]
+  earlier = news(0, [0], each(activities), sent_at: 7)
+  later = news(0, [0, 1], each(activities), sent_at: 8)
+  var in_order = ready(1), reordered = ready(1)
+  for report in [earlier, later] { in_order.hear(report) }
+  for report in [later, earlier] { reordered.hear(report) }
+  expect reordered == in_order
+}
+
+test "a late report gives its records and restarts the wait, and leaves the newer news alone" {
+  var computer = ready(1)
+  computer.hear(news(0, [], :rendering(3), sent_at: 9))
+  for _ in 0..patience { _ = computer.tick() }
+  computer.hear(news(0, [0, 1, 2], :idle, sent_at: 7))
+
+  // This is newer than the last to arrive, but it's late too.
+  computer.hear(news(0, [], :rendering(2), sent_at: 8))
+  for _ in 0..patience {
+    expect computer.tick() == :carry_on
+    expect computer.members() == [0, 1] and computer.remaining() == []
+  }
+
+  expect computer.tick() == :start(Pick { map: 3, share: 1, remaining: 1, members: 1 })
+}
+
+test "once a peer is forgotten, its next report is news, however old it is" {
+  var computer = ready(1)
+  computer.hear(news(0, [], :rendering(3), sent_at: 1_000_000))
+  if each(true, false) {
+    computer.crash()
+  } else {
+    for _ in 0..=patience { _ = computer.tick() }
+  }
+
+  computer.hear(news(0, [], :rendering(2), sent_at: 0))
+  expect computer.remaining() == [0, 1, 3]
 }

@@ -10,8 +10,19 @@ import ./office { Action, Event, Outcome, Scenario }
 import ./ordering { ComputerId, MapId, Orders, Strategy }
 import ./tally { Tally }
 
-data Message { from: ComputerId, to: ComputerId, records: List<Bool>, activity: Activity }
-data News { activity: Activity, tick: Int }
+data Message {
+  from: ComputerId,
+  to: ComputerId,
+  sent: Int,
+  records: List<Bool>,
+  activity: Activity,
+}
+
+// All that a peer has said since it was last forgotten, and when it was last heard.
+data News { said: Map<Int, Activity> = Map(), tick: Int }  // By the tick of sending.
+
+// Only the order of sending counts.
+fn News.activity(self) -> Activity { @said[@said.keys().max() else panic("nothing was said")] }
 
 data Machine {
   records: List<Bool>,  // By map.
@@ -108,7 +119,9 @@ fn Model.crash_or_restart(edit self, id: ComputerId) {
 fn Model.deliver(edit self, message: Message) {
   if @is_down(message.to) or @are_apart(message.from, message.to) { return }
   edit machine = @machines[message.to]
-  machine.news[message.from] = News { activity: message.activity, tick: @now }
+  edit news = machine.news.get_or_insert(message.from, News { tick: @now })
+  news.said[message.sent] = message.activity
+  news.tick = @now
   for map, is_finished in message.records {
     if is_finished { machine.records[map] = true }
   }
@@ -134,7 +147,7 @@ fn Model.work(edit self, id: ComputerId) {
   }
 
   if @machines[id].activity is not :stopped
-      or @machines[id].news.any((_, news) => news.activity is not :stopped) {
+      or @machines[id].news.any((_, news) => news.activity() is not :stopped) {
     @send(id)
   }
 }
@@ -156,7 +169,7 @@ fn Model.draft(self, id: ComputerId) -> Pick? {
   members = (machine.news.keys() + [id]).sorted()
   var is_left = machine.records.map(is_finished => not is_finished), share = List<MapId>()
   for _, news in machine.news {
-    if news.activity is :rendering(map) { is_left[map] = false }
+    if news.activity() is :rendering(map) { is_left[map] = false }
   }
 
   remaining = is_left.count(each => each)
@@ -178,6 +191,7 @@ fn Model.send(edit self, from: ComputerId) {
     message = Message {
       from,
       to,
+      sent: @now,
       records: @machines[from].records,
       activity: @machines[from].activity,
     }
@@ -230,4 +244,19 @@ test "a small job is the same as the model's, whenever a crash or a split hits i
   )
 
   expect_same_as_model(Scenario { maps: 5, computers: 3, faults, seed: from }, :shuffled)
+}
+
+// The delays lie on either side of the time that it takes to give up on a peer, and the outages
+// leave old reports arriving after a restart, and at computers that have stopped.
+test "a small job is the same as the model's, however its reports overtake each other" {
+  crashes = each([], ["0@13-15"], ["1@0-80"], ["1@0-50", "2@20-22"])
+  scenario = Scenario {
+    maps: each(1, 4),
+    computers: 3,
+    faults: faults_of(crashes: crashes),
+    links: Links { max_delay: each(2, 5, 8, 20, 60) },
+    seed: each(1..=8),
+  }
+
+  expect_same_as_model(scenario, :same)
 }

@@ -50,6 +50,7 @@ pub fn Network.new(computers: Size, links: Links, seed: Int) -> Network {
 
 // Sends a report to each other computer that isn't cut off from its sender.
 pub fn Network.broadcast(edit self, take report: Report, faults: Faults, now: Int) {
+  proved require report.sent_at == now
   claim every maps: BitSet {
     if (old self).carries_only(maps) and is_subset((old report).finished, maps) {
       @carries_only(maps)

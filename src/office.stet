@@ -186,7 +186,7 @@ fn Office.step(edit self) -> Bool {
     if @desks[id].is_down { continue }
     @save_if_rendered(id)
     @decide(id)
-    report = @desks[id].computer.report() else continue
+    report = @desks[id].computer.report(@now) else continue
     @network.broadcast(report, @faults, @now)
     is_quiet = false
   }
