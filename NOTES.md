@@ -1,10 +1,7 @@
 # Notes
 
 ## Open questions about the spec
-- **Should a late report replace newer news of its sender?** Today it does, so a computer can start
-  a map that it has been told a peer is rendering. Numbering the reports would prevent that. It
-  would cut the average duplicates of `same` from 12 to 10 with `--delay 3`, and from 85 to 48 with
-  `--delay 10`.
+None.
 
 ## Rules that must always hold
 1. No computer stops while any map lacks a saved result.
@@ -19,11 +16,21 @@
 7. The comparison is fair: every strategy meets the same maps, crashes and splits, and the same
    command always prints the same report.
 8. Skipping quiet ticks gives the same run as playing every one.
+9. While a computer has news of a peer, that news is never replaced by something that the peer said
+   earlier.
+10. Every report that reaches a computer, late or not, gives it all its completion records and keeps
+    the sender among its members.
 
 ## Other rules
 - A map takes 5 to 15 ticks, as the seed decides, and takes the same on every computer.
 - A peer that's silent for 5 ticks counts as unreachable. After it boots or restarts, a computer
   listens for 5 ticks before it starts a map.
+- A report is late if the receiver still has news of its sender from a report that was sent in a
+  later tick. It doesn't change whether the sender is believed to be idle, rendering some map or
+  stopped, but it starts the 5 ticks again. What's sent after a restart is newer than all that was
+  sent before the crash.
+- A computer forgets its news of a peer after those 5 ticks of silence, or when it crashes itself.
+  The next report from that peer is then news, however old it is.
 - A crash loses the render in progress, but no completion records. A stopped computer stays stopped.
 - A saved result is permanent, even if the computer that saved it never comes back.
 - A stopped computer renders nothing more, but it still sends its records while it has news of a

@@ -48,6 +48,10 @@ members are itself and the peers that it has heard lately. When it's free, it di
 maps by a draft, in which the members take turns to pick the first that's left in their own orders,
 and it starts the first map of its share. Alone, that's just the next map in its own order.
 
+With a delay above 1, reports can overtake each other. One that was sent before the news that a
+computer has of its sender is late: it gives its records and counts as hearing from the sender, but
+doesn't change what the sender is believed to be doing.
+
 | Strategy | Each computer's order |
 |-|-|
 | same | From the top of the list. This is the baseline. |
@@ -75,11 +79,20 @@ every tick, and is told correctly what its peers were rendering.
   computer that's down learns nothing. Who is down or cut off in a given tick is only tested, and
   so is the sending of messages.
 
+**Late reports**
+- While a computer has news of a peer, that's never replaced by something that the peer said
+  earlier. Every report bears the tick in which it was sent, also after a restart.
+- A report that isn't late becomes the news of its sender, however old it is. One that's late leaves
+  the computer believing what it did of the sender.
+- Late or not, a report that a computer hears gives it all its records, keeps the sender among its
+  members, and starts the wait for that sender again. That the simulation hands it each report
+  unaltered is only tested, apart from the records.
+
 **Dividing**
 - A division gives each remaining map to exactly one member, and shares differ by at most one.
 - A computer's members are exactly itself and the peers that it has heard lately. Its remaining maps
-  are exactly those that it has no record of, and that none of those peers was rendering when last
-  heard. That "lately" means 5 ticks is only tested.
+  are exactly those that it has no record of, and that none of those peers is rendering, by its news
+  of them. That "lately" means 5 ticks is only tested.
 - All the computers in a run have the same orders, and every order has every map.
 - Peers with the same members and remaining maps divide them identically. Each starts only the first
   map of its own share, so two of them never start the same map. Peers whose news differs still can.
@@ -92,8 +105,8 @@ every tick, and is told correctly what its peers were rendering.
 - Every strategy is given that same scenario, with the same faults and the same time for each map.
   That a render then takes that time, and that each row is run with the strategy that it names, is
   only tested.
-- Skipping quiet ticks passes over no message, crash or restart. That the run is otherwise the same
-  is only tested.
+- Skipping quiet ticks passes over no message, crash or restart. That news ages as it would have,
+  and that the run is otherwise the same, is only tested.
 - The counts of finished maps, duplicates and stopped computers agree with the run's log, and each
   render's ticks go into the right one of useful, duplicated and lost. That the log has every
   render, with its true length and outcome, is only tested.
@@ -124,5 +137,5 @@ Hundreds of maps on a hundred computers take seconds at most. Nothing checks tha
 in memory, or will end soon:
 - Time grows with the square of the maps. 10,000 take about 5 seconds, and 20,000 about 20.
 - Time and memory grow with the square of the computers. 2,000 take about 140 MB.
-- Late reports make stopped computers answer, so a huge delay is costly during a long outage.
+- Old reports make stopped computers answer, so a huge delay is costly during a long outage.
   `--computers 20 --delay 100000 --crash 1@0-1000000` takes 30 to 40 seconds and 430 MB.

@@ -107,10 +107,14 @@ pub fn Computer.hear(edit self, report: Report) {
     == if (old @activity) is :rendering(map) and @finished.has(map) { :idle } else { old @activity }
 
   @finished.add_all(report.finished)
-  @peers[report.from] = Peer {
-    activity: report.activity,
-    sent_at: report.sent_at,
-    heard_at: @uptime,
+  if edit @peers[report.from] is some(news) and news.sent_at > report.sent_at {
+    news.heard_at = @uptime
+  } else {
+    @peers[report.from] = Peer {
+      activity: report.activity,
+      sent_at: report.sent_at,
+      heard_at: @uptime,
+    }
   }
 
   if @activity is :rendering(map) and @finished.has(map) { @activity = :idle }

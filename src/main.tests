@@ -79,7 +79,7 @@ test "on a grid, two computers that are long apart don't repeat nearly all of ea
 test "--delay slows the network, so that peers act on old news" with scenarios {
   with_tool(() => {
     expect row_of(run_command("--delay 6 --strategy same"), "same")
-      == ["same", "300/300", "42", "378", "12.3%", "0", "461", "8/8"]
+      == ["same", "300/300", "28", "300", "9.8%", "0", "442", "8/8"]
   })
 }
 
@@ -211,7 +211,7 @@ test "a slow message still arrives while no computer has anything to say" with s
   scenario = "--maps 2 --computers 3 --delay 30 --crash 1@0-1000 --crash 2@0-20"
   with_tool(() => {
     expect row_of(run_command(scenario), "same")
-      == ["same", "2/2", "2", "15", "78.9%", "0", "24", "3/3"]
+      == ["same", "2/2", "2", "11", "57.9%", "0", "24", "3/3"]
   })
 }
 
@@ -234,7 +234,7 @@ test "the whole report, when the seed decides the faults, the delays and the los
           --split 0/1/2/3@37-41
 
         strategy   finished  duplicates  duplicated ticks  overhead  lost ticks  done at  stopped
-        same          40/40           4                43     10.3%           8      153      3/4
+        same          40/40           1                 3      0.7%          11      149      3/4
         opposite      40/40           1                 3      0.7%          15      145      3/4
         staggered     40/40           0                 0      0.0%          14      139      3/4
         shuffled      40/40           0                 0      0.0%          17      154      3/4
