@@ -136,6 +136,6 @@ has a crash or a restart ahead of it.
 Hundreds of maps on a hundred computers take seconds at most. Nothing checks that a larger job fits
 in memory, or will end soon:
 - Time grows with the square of the maps. 10,000 take about 5 seconds, and 20,000 about 20.
-- Time and memory grow with the square of the computers. 2,000 take about 140 MB.
+- Time and memory grow with the square of the computers. 2,000 take about 170 MB.
 - Old reports make stopped computers answer, so a huge delay is costly during a long outage.
-  `--computers 20 --delay 100000 --crash 1@0-1000000` takes 30 to 40 seconds and 430 MB.
+  `--computers 20 --delay 100000 --crash 1@0-1000000` takes about 20 seconds and 250 MB.
