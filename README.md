@@ -35,9 +35,9 @@ from 50 to 300. More to try, and `--help` lists every option:
 | stopped | Computers that learned that the job was done |
 
 Expect "done at" to be later in a large office than an even spread of the work would give. A busy
-computer is still dealt its share of the last maps, and free ones wait for it. With `--computers 100`
-and no faults, the 300 maps are done at tick 75 to 85, by strategy, where an even spread would be
-done at about 40.
+computer is still dealt its share of the last maps, and free ones wait for it. With 100 computers and
+no faults, the 300 maps are done at tick 75 to 85, depending on the strategy, where an even spread
+would be done at about 40.
 
 It exits with 0 if every strategy finished every map, 1 if all the computers died first, 2 for a bad
 option, 3 if the report couldn't be written, and 102 if it was refused more memory.
@@ -81,7 +81,8 @@ every tick, and is told correctly what its peers were rendering.
 
 **Late reports**
 - While a computer has news of a peer, that's never replaced by something that the peer said
-  earlier. Every report bears the tick in which it was sent, also after a restart.
+  earlier, going by the tick that each report bears. That this is the office's true tick, also after
+  a restart, is only tested.
 - A report that isn't late becomes the news of its sender, however old it is. One that's late leaves
   the computer believing what it did of the sender.
 - Late or not, a report that a computer hears gives it all its records, keeps the sender among its
