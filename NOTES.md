@@ -20,6 +20,10 @@ None.
    earlier.
 10. Every report that reaches a computer, late or not, gives it all its completion records and keeps
     the sender among its members.
+11. With a drive, no map has a completion record or counts as finished until it's on the drive.
+12. No computer starts a map that it holds, or that its news says a peer holds.
+
+Rules 1 to 10 hold with a drive too.
 
 ## Other rules
 - A map takes 5 to 15 ticks, as the seed decides, and takes the same on every computer.
@@ -27,20 +31,22 @@ None.
   listens for 5 ticks before it starts a map.
 - A report is late if the receiver still has news of its sender from a report that was sent in a
   later tick. It doesn't change whether the sender is believed to be idle, rendering some map or
-  stopped, but it starts the 5 ticks again. What's sent after a restart is newer than all that was
-  sent before the crash.
+  stopped, or which maps it's believed to hold, but it starts the 5 ticks again. What's sent after a
+  restart is newer than all that was sent before the crash.
 - A computer forgets its news of a peer after those 5 ticks of silence, or when it crashes itself.
   The next report from that peer is then news, however old it is.
-- A crash loses the render in progress, but no completion records. A stopped computer stays stopped.
+- A crash loses the render in progress, but no completion records or held maps. A stopped computer
+  stays stopped.
 - A saved result is permanent, even if the computer that saved it never comes back.
 - A stopped computer renders nothing more, but it still sends its records while it has news of a
   peer that's working.
-- A map that a reachable peer is rendering isn't in the remaining list. It comes back to the list if
-  the peer goes quiet.
+- A map isn't in the remaining list while the computer holds it, or has news that a peer is
+  rendering it or holds it. It comes back to the list if the peer goes quiet.
 - A busy peer is still dealt its share of the last maps, because a division must depend only on the
   members and the remaining list. A free computer with an empty share waits.
-- A computer drops a render as soon as it hears that the map is finished. Two that find themselves
-  on the same map both carry on until one saves it.
+- A computer drops a render or a held copy as soon as it hears that the map is finished. Two that
+  find themselves on the same map both carry on until one saves it, even if one hears that the other
+  holds it.
 - The grid's side is the largest prime whose square the maps fill, and at least 3. That's 17 for 300
   maps. If there are more computers than that, each further team of as many gets its own square,
   shuffled by the seed, so computers in different teams overlap as shuffled orders do.
@@ -54,3 +60,24 @@ None.
 - A run ends when every computer has stopped or is down for good.
 - Counts of maps, computers and random faults must fit in 32 bits, and ticks go up to 2^56. There
   are no further limits on size.
+
+## Other rules, with a drive
+- The drive sits beside one computer, and never fails, even while that computer is down. A computer
+  reaches it in any tick in which it's up and no split separates it from that one. Delay and loss
+  don't apply, and the drive tells nobody what's on it.
+- A computer that finishes a render without reaching the drive holds the map, and carries on.
+- Whenever a computer reaches the drive, it saves all that it holds, even in the tick of a restart.
+  That comes after it hears the tick's reports and finishes any render, and before it chooses a map
+  or stops.
+- A computer that has nothing to start, but lacks a record, waits and keeps reporting.
+- The first copy of a map to be saved is the useful one, and within a tick the lower id saves first.
+  A later copy, or a dropped one, is a duplicate, with all its ticks.
+- Maps held by a computer that crashes and never restarts are lost in the tick of that crash, with
+  all their ticks. Crashes that overlap or touch count as one, so `1@27-90` with `1@80` loses them in
+  tick 27.
+- In the trace, a render that ends without reaching the drive is `holds map 3`, and the map is later
+  saved, dropped or lost. Where one crash, report or visit to the drive ends several maps, their
+  lines go in order of map number, any render in progress among them.
+- The heading names the drive before the faults.
+- A drive beside a computer that isn't there is refused, and so is any split that never ends, even
+  one that cuts nobody off. Both exit with 2.
