@@ -1,8 +1,8 @@
 // The rules that every computer follows. A computer sees nothing but the reports that reach it.
 //
-// In each tick, whatever drives it calls `hear` for each report that has arrived, `record_saved` if
-// a render has been saved, and then `tick`. Last, it sends `report` to every other computer. For
-// ticks that it skips, it calls `pass_time`.
+// In each tick, whatever drives it calls `hear` for each report that has arrived, `finish_render`
+// if a render is complete, `record_saved` if what it holds has been saved, and then `tick`. Last,
+// it sends `report` to every other computer. For ticks that it skips, it calls `pass_time`.
 import bitset { BitSet }
 import ./division { divide }
 import ./ordering { ComputerId, MapId, Orders }
@@ -33,6 +33,7 @@ pub type Computer {
   pub readonly id: ComputerId,
   pub readonly orders: Frozen<Orders>,
   pub readonly finished: BitSet,  // The completion records, which are on disk and survive a crash.
+  pub readonly held: BitSet = BitSet.new(),  // Rendered, but not saved yet. These are on disk too.
   pub readonly activity: Activity = :idle,
   peers: List<Peer?>,  // The latest news of each computer, by id.
   uptime: Int = 0,
@@ -44,8 +45,15 @@ pub type Computer {
     every map in 0..@orders.maps { @finished.has(map) }
   }
 
-  // It never works on a map that it knows is finished.
-  claim if @activity is :rendering(map) { map < @orders.maps and not @finished.has(map) }
+  // It never works on a map that it knows is finished, or that it holds.
+  claim if @activity is :rendering(map) {
+    map < @orders.maps and not @finished.has(map) and not @held.has(map)
+  }
+
+  // It keeps no copy of a map that it knows is finished, so a stopped computer holds nothing.
+  claim every map: Int {
+    if @held.has(map) { map < @orders.maps and not @finished.has(map) }
+  }
 
   // While it has news of a peer, that's never replaced by something that the peer said earlier.
   claim every method {
@@ -59,9 +67,18 @@ pub spec fn Computer.has_member(self, id: Int) -> Bool {
   id == @id or @peers.get(id) is some(some(_))
 }
 
-// A map remains unless the computer has its record, or has news that a peer is rendering it.
+// A map remains unless the computer has its record, holds it, or has news that a peer is rendering
+// it.
 pub spec fn Computer.has_remaining(self, map: Int) -> Bool {
-  0 <= map < @orders.maps and not @finished.has(map) and not any_renders(@peers, map)
+  0 <= map < @orders.maps
+    and not @finished.has(map)
+    and not @held.has(map)
+    and not any_renders(@peers, map)
+}
+
+// The computer has put work into this map that isn't saved.
+pub spec fn Computer.has_unsaved(self, map: Int) -> Bool {
+  @held.has(map) or @activity is :rendering(current) and current == map
 }
 
 spec fn any_renders(peers: [Peer?], map: Int) -> Bool {
@@ -76,13 +93,14 @@ pub fn Computer.new(id: ComputerId, orders: Frozen<Orders>) -> Computer {
   require id < orders.by_computer.size
   claim result.id == id and identical(result.orders, orders) and result.activity is :idle
   claim every other: Int { result.has_member(other) == (other == id) }
-  claim every map: Int { not result.finished.has(map) }
+  claim every map: Int { not result.finished.has(map) and not result.held.has(map) }
 
   Computer { id, orders, finished: BitSet.new(), peers: List.filled(orders.by_computer.size, none) }
 }
 
-// Takes in a peer's records, and drops the current render if they show that it isn't needed.
-pub fn Computer.hear(edit self, report: Report) {
+// Takes in a peer's records, and drops any render or held copy that they show isn't needed. Returns
+// the maps that it dropped, in order.
+pub fn Computer.hear(edit self, report: Report) -> ignorable List<MapId> {
   claim every map: Int {
     @finished.has(map) == ((old @finished).has(map) or report.finished.has(map))
   }
@@ -106,6 +124,18 @@ pub fn Computer.hear(edit self, report: Report) {
   claim @activity
     == if (old @activity) is :rendering(map) and @finished.has(map) { :idle } else { old @activity }
 
+  // It gives up a copy only for that map's record, and says exactly what it gave up.
+  claim every map: Int {
+    @held.has(map) == ((old @held).has(map) and not report.finished.has(map))
+  }
+
+  claim is_ascending(result)
+  claim every map in result { (old self).has_unsaved(map) and report.finished.has(map) }
+  claim every map in 0..@orders.maps {
+    if (old self).has_unsaved(map) and report.finished.has(map) { result.has(map) }
+  }
+
+  dropped = @drop_work_on(report.finished)
   @finished.add_all(report.finished)
   if edit @peers[report.from] is some(news) and news.sent_at > report.sent_at {
     news.heard_at = @uptime
@@ -117,26 +147,63 @@ pub fn Computer.hear(edit self, report: Report) {
     }
   }
 
-  if @activity is :rendering(map) and @finished.has(map) { @activity = :idle }
+  dropped
 }
 
-// Call this only after the result is saved. Other computers will stop on the strength of it.
-pub fn Computer.record_saved(edit self, map: MapId) {
-  require @activity == :rendering(map)
-  claim every other: Int {
-    @finished.has(other) == (other == map or (old @finished).has(other))
+// Gives up any render or copy of these maps, and returns those that it had, in order.
+fn Computer.drop_work_on(edit self, maps: BitSet) -> List<MapId> {
+  ends_render = @activity is :rendering(map) and maps.has(map)
+  if not ends_render and not @held.has_any(maps) { return [] }  // Most reports end nothing.
+  dropped = @unsaved().filter(map => maps.has(map))
+  @held.remove_all(maps)
+  if ends_render { @activity = :idle }
+  dropped
+}
+
+// Returns the maps that it holds and the one that it's rendering, in order.
+pub fn Computer.unsaved(self) -> List<MapId> {
+  claim is_ascending(result)
+  claim every map in result { @has_unsaved(map) }
+  claim every map in 0..@orders.maps {
+    if @has_unsaved(map) { result.has(map) }
   }
+
+  var maps = copy @held
+  if @activity is :rendering(map) { maps.add(map) }
+  maps.list()
+}
+
+// Puts the rendered map on the computer's own disk, where it's held until it can be saved.
+pub fn Computer.finish_render(edit self, map: MapId) {
+  require @activity == :rendering(map)
+  claim every other: Int { @held.has(other) == (other == map or (old @held).has(other)) }
+
+  // A render makes no record.
+  claim identical(@finished, old @finished)
 
   // It frees the computer, and leaves its news of peers as it was.
   claim @activity is :idle and @peers == old @peers and @uptime == old @uptime
 
-  @finished.add(map)
+  @held.add(map)
   @activity = :idle
 }
 
-// Loses the render in progress and all news of peers, but no records.
+// Call this only after all that it holds is saved. Other computers will stop on the strength of it.
+pub fn Computer.record_saved(edit self) {
+  claim every map: Int {
+    @finished.has(map) == ((old @held).has(map) or (old @finished).has(map)) and not @held.has(map)
+  }
+
+  // It leaves any render in progress, and its news of peers, as they were.
+  claim @activity == old @activity and @peers == old @peers and @uptime == old @uptime
+
+  @finished.add_all(@held)
+  @held = BitSet.new()  // A cleared set would keep its size, and slow every report.
+}
+
+// Loses the render in progress and all news of peers, but no records or held maps.
 pub fn Computer.crash(edit self) {
-  claim identical(@finished, old @finished)
+  claim identical(@finished, old @finished) and identical(@held, old @held)
   claim every id: Int { @has_member(id) == (id == @id) }
   claim @uptime == 0 and @activity == if (old @activity) is :stopped { :stopped } else { :idle }
 
@@ -147,8 +214,8 @@ pub fn Computer.crash(edit self) {
 
 // Forgets the peers that have been silent for too long once these ticks have passed.
 pub fn Computer.pass_time(edit self, ticks: Int) {
-  claim identical(@finished, old @finished) and @activity == old @activity
-  claim @uptime == old @uptime + ticks
+  claim identical(@finished, old @finished) and identical(@held, old @held)
+  claim @activity == old @activity and @uptime == old @uptime + ticks
   claim every id, peer in old @peers {
     @peers[id]
       == if peer is some(news) and @uptime - news.heard_at <= patience { peer } else { none }
@@ -161,7 +228,7 @@ pub fn Computer.pass_time(edit self, ticks: Int) {
 }
 
 pub fn Computer.tick(edit self) -> Decision {
-  claim identical(@finished, old @finished)
+  claim identical(@finished, old @finished) and identical(@held, old @held)
   claim match result {
     :carry_on => @activity == old @activity
     :start(pick) => @activity == :rendering(pick.map) and not @finished.has(pick.map)
@@ -248,9 +315,9 @@ fn Computer.members(self) -> List<ComputerId> {
   ids.filter(id => id == @id or @peers[id] is not none)
 }
 
-// Returns the maps that aren't known to be finished, and that no peer is rendering. A map drops out
-// when it's started and not when it's saved, so peers agree on this list even in the tick when only
-// one of them knows of the save. That's why a healthy network duplicates nothing.
+// Returns the maps that aren't known to be finished or held, and that no peer is rendering. A map
+// drops out when it's started and not when it's saved, so peers agree on this list even in the tick
+// when only one of them knows of the save. That's why a healthy network duplicates nothing.
 fn Computer.remaining(self) -> List<MapId> {
   claim is_ascending(result)
   claim every map in result { @has_remaining(map) }
@@ -259,11 +326,13 @@ fn Computer.remaining(self) -> List<MapId> {
   }
 
   var remaining = @finished.complement(@orders.maps)
+  remaining.remove_all(@held)
   for at, peer in @peers {
     invariant every map: Int {
       remaining.has(map)
         == (0 <= map < @orders.maps
           and not @finished.has(map)
+          and not @held.has(map)
           and not any_renders(@peers[..at], map))
     }
 

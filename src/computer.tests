@@ -8,6 +8,14 @@ fn ready(id: ComputerId) -> Computer {
   computer
 }
 
+// Has a free computer start and finish these maps, which must be the next that it chooses.
+fn Computer.render(edit self, maps: [MapId]) {
+  for map in maps {
+    expect @tick() is :start(pick) and pick.map == map
+    @finish_render(map)
+  }
+}
+
 fn news(
   from: ComputerId,
   finished: [MapId],
@@ -22,7 +30,8 @@ test "a computer that's alone renders every map, and only then stops" {
   for map in 0..4 {
     expect computer.tick() == :start(Pick { map, share: 4 - map, remaining: 4 - map, members: 1 })
     expect computer.tick() == :carry_on
-    computer.record_saved(map)
+    computer.finish_render(map)
+    computer.record_saved()
   }
 
   expect computer.tick() == :stop
@@ -122,4 +131,35 @@ test "once a peer is forgotten, its next report is news, however old it is" {
 
   computer.hear(news(0, [], :rendering(2), sent_at: 0))
   expect computer.remaining() == [0, 1, 3]
+}
+
+test "a computer that holds every map has no records, and waits and reports until they're saved" {
+  var computer = ready(1)
+  computer.render([0, 1, 2, 3])
+  for now in 0..20 {
+    expect computer.tick() == :carry_on and computer.report(now)?.finished.list() == []
+  }
+
+  computer.record_saved()
+  expect computer.held.is_empty() and computer.tick() == :stop
+}
+
+test "a crash keeps the held maps, which aren't started again" {
+  var computer = ready(1)
+  computer.render([0, 1])
+  expect computer.tick() is :start(Pick { map: 2, .. })
+  computer.crash()
+  expect computer.unsaved() == [0, 1]
+  for _ in 0..patience { expect computer.tick() == :carry_on }
+  expect computer.tick() == :start(Pick { map: 2, share: 2, remaining: 2, members: 1 })
+}
+
+test "records end the copies and the render that they cover, in order of map" {
+  var computer = ready(0)
+  computer.hear(news(1, [], :rendering(0)))
+  computer.render([1, 2, 3])
+  computer.hear(news(1, [], :idle, sent_at: 1))
+  expect computer.tick() is :start(Pick { map: 0, .. })
+  expect computer.hear(news(2, [2])) == [2] and computer.unsaved() == [0, 1, 3]
+  expect computer.hear(news(2, [0, 2, 3])) == [0, 3] and computer.unsaved() == [1]
 }

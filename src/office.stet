@@ -283,7 +283,8 @@ fn Office.save_if_rendered(edit self, id: ComputerId) {
   if @now - @desks[id].started_at < @render_ticks[map] { return }
   @log_end(id, map, if @saved.has(map) { :saved_again } else { :saved })
   @saved.add(map)
-  @desks[id].computer.record_saved(map)
+  @desks[id].computer.finish_render(map)
+  @desks[id].computer.record_saved()
 }
 
 fn Office.decide(edit self, id: ComputerId) {
