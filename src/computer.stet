@@ -17,16 +17,21 @@ pub type Activity = idle | rendering(MapId) | stopped
 
 // The only message. It carries all of the sender's records, so one that's lost needs no retry.
 // `sent_at` puts one sender's reports in order. It's a tick, since a crash would reset an uptime.
-pub data Report { from: ComputerId, sent_at: Int, finished: BitSet, activity: Activity }
+pub data Report {
+  from: ComputerId,
+  sent_at: Int,
+  finished: BitSet,
+  held: BitSet,
+  activity: Activity,
+}
 
 // A map to start, with the sizes of the division that it came from.
 pub data Pick { map: MapId, share: Size, remaining: Size, members: Size }
 pub type Decision = carry_on | start(Pick) | stop
 
 type Peer {
-  activity: Activity,
-  sent_at: Int,   // When the peer said so.
-  heard_at: Int,  // This computer's uptime when it last got any report from the peer.
+  latest: Frozen<Report>,  // The last to be sent. Every computer that got it shares the one copy.
+  heard_at: Int,           // This computer's uptime when it last got any report from the peer.
 }
 
 pub type Computer {
@@ -58,7 +63,9 @@ pub type Computer {
   // While it has news of a peer, that's never replaced by something that the peer said earlier.
   claim every method {
     every id, peer in old @peers {
-      if peer is some(before) and @peers[id] is some(after) { after.sent_at >= before.sent_at }
+      if peer is some(before) and @peers[id] is some(after) {
+        after.latest.sent_at >= before.latest.sent_at
+      }
     }
   }
 
@@ -68,12 +75,12 @@ pub spec fn Computer.has_member(self, id: Int) -> Bool {
 }
 
 // A map remains unless the computer has its record, holds it, or has news that a peer is rendering
-// it.
+// or holding it.
 pub spec fn Computer.has_remaining(self, map: Int) -> Bool {
   0 <= map < @orders.maps
     and not @finished.has(map)
     and not @held.has(map)
-    and not any_renders(@peers, map)
+    and not any_has(@peers, map)
 }
 
 // The computer has put work into this map that isn't saved.
@@ -81,9 +88,10 @@ pub spec fn Computer.has_unsaved(self, map: Int) -> Bool {
   @held.has(map) or @activity is :rendering(current) and current == map
 }
 
-spec fn any_renders(peers: [Peer?], map: Int) -> Bool {
+spec fn any_has(peers: [Peer?], map: Int) -> Bool {
   any peer in peers {
-    peer is some(news) and news.activity is :rendering(taken) and taken == map
+    peer is some(news)
+      and (news.latest.held.has(map) or news.latest.activity is :rendering(taken) and taken == map)
   }
 }
 
@@ -100,7 +108,7 @@ pub fn Computer.new(id: ComputerId, orders: Frozen<Orders>) -> Computer {
 
 // Takes in a peer's records, and drops any render or held copy that they show isn't needed. Returns
 // the maps that it dropped, in order.
-pub fn Computer.hear(edit self, report: Report) -> ignorable List<MapId> {
+pub fn Computer.hear(edit self, report: Frozen<Report>) -> ignorable List<MapId> {
   claim every map: Int {
     @finished.has(map) == ((old @finished).has(map) or report.finished.has(map))
   }
@@ -110,10 +118,10 @@ pub fn Computer.hear(edit self, report: Report) -> ignorable List<MapId> {
 
   // The computer believes whichever was sent later, the report or the news that it had.
   claim @peers[report.from] is some(after)
-    and if (old @peers)[report.from] is some(before) and before.sent_at > report.sent_at {
-      after.activity == before.activity and after.sent_at == before.sent_at
+    and if (old @peers)[report.from] is some(before) and before.latest.sent_at > report.sent_at {
+      identical(after.latest, before.latest)
     } else {
-      after.activity == report.activity and after.sent_at == report.sent_at
+      identical(after.latest, report)
     }
 
   // The report says nothing of what anybody else is doing.
@@ -137,14 +145,10 @@ pub fn Computer.hear(edit self, report: Report) -> ignorable List<MapId> {
 
   dropped = @drop_work_on(report.finished)
   @finished.add_all(report.finished)
-  if edit @peers[report.from] is some(news) and news.sent_at > report.sent_at {
+  if edit @peers[report.from] is some(news) and news.latest.sent_at > report.sent_at {
     news.heard_at = @uptime
   } else {
-    @peers[report.from] = Peer {
-      activity: report.activity,
-      sent_at: report.sent_at,
-      heard_at: @uptime,
-    }
+    @peers[report.from] = Peer { latest: report, heard_at: @uptime }
   }
 
   dropped
@@ -254,6 +258,13 @@ pub fn Computer.tick(edit self) -> Decision {
     }
   }
 
+  // It never starts a map that it holds, or that its news says a peer holds.
+  claim if result is :start(pick) {
+    not @held.has(pick.map) and every peer in @peers {
+      if peer is some(news) { not news.latest.held.has(pick.map) }
+    }
+  }
+
   // It leaves alone a map that a peer is rendering. And peers never all wait for each other: while
   // a map remains, a free computer leaves it only to a member with a lower id.
   claim if result is :start(pick) { @has_remaining(pick.map) }
@@ -333,10 +344,12 @@ fn Computer.remaining(self) -> List<MapId> {
         == (0 <= map < @orders.maps
           and not @finished.has(map)
           and not @held.has(map)
-          and not any_renders(@peers[..at], map))
+          and not any_has(@peers[..at], map))
     }
 
-    if peer?.activity is some(:rendering(map)) { remaining.remove(map) }
+    news = peer else continue
+    remaining.remove_all(news.latest.held)
+    if news.latest.activity is :rendering(map) { remaining.remove(map) }
   }
 
   remaining.list()
@@ -348,16 +361,17 @@ pub fn Computer.report(self, now: Int) -> Report? {
     report.from == @id
       and report.sent_at == now
       and identical(report.finished, @finished)
+      and identical(report.held, @held)
       and report.activity == @activity
   }
 
   // It's silent only if it has stopped, and so has every peer that it has news of.
   claim (result is none)
     == (@activity is :stopped and every peer in @peers {
-      if peer is some(news) { news.activity is :stopped }
+      if peer is some(news) { news.latest.activity is :stopped }
     })
 
-  is_needed = @peers.any(peer => peer is some(news) and news.activity is not :stopped)
+  is_needed = @peers.any(peer => peer is some(news) and news.latest.activity is not :stopped)
   if @activity is :stopped and not is_needed { return none }
-  Report { from: @id, sent_at: now, finished: @finished, activity: @activity }
+  Report { from: @id, sent_at: now, finished: @finished, held: @held, activity: @activity }
 }

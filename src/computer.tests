@@ -21,8 +21,15 @@ fn news(
   finished: [MapId],
   activity: Activity = :idle,
   sent_at: Int = 0,
-) -> Report {
-  Report { from, sent_at, finished: BitSet.of(finished), activity }
+  held: [MapId] = [],
+) -> Frozen<Report> {
+  Frozen.of(Report {
+    from,
+    sent_at,
+    finished: BitSet.of(finished),
+    held: BitSet.of(held),
+    activity,
+  })
 }
 
 test "a computer that's alone renders every map, and only then stops" {
@@ -138,6 +145,7 @@ test "a computer that holds every map has no records, and waits and reports unti
   computer.render([0, 1, 2, 3])
   for now in 0..20 {
     expect computer.tick() == :carry_on and computer.report(now)?.finished.list() == []
+    expect computer.report(now)?.held.list() == [0, 1, 2, 3]
   }
 
   computer.record_saved()
@@ -162,4 +170,28 @@ test "records end the copies and the render that they cover, in order of map" {
   expect computer.tick() is :start(Pick { map: 0, .. })
   expect computer.hear(news(2, [2])) == [2] and computer.unsaved() == [0, 1, 3]
   expect computer.hear(news(2, [0, 2, 3])) == [0, 3] and computer.unsaved() == [1]
+}
+
+test "it leaves the maps that a peer holds, and takes them back if the peer goes quiet" {
+  var computer = ready(0)
+  computer.hear(news(1, [0], held: [1, 2, 3]))
+  for _ in 0..patience { expect computer.tick() == :carry_on }
+  expect computer.tick() == :start(Pick { map: 1, share: 3, remaining: 3, members: 1 })
+}
+
+test "a late report doesn't change what a peer is believed to hold, and a newer one does" {
+  var computer = ready(1)
+  computer.hear(news(0, [], sent_at: 9, held: [0, 1]))
+  computer.hear(news(0, [], sent_at: 8, held: [2]))
+  expect computer.remaining() == [2, 3]
+  computer.hear(news(0, [], sent_at: 10, held: [3]))
+  expect computer.remaining() == [0, 1, 2]
+}
+
+test "hearing that a peer holds a map ends no render or copy of it, and makes no record" {
+  var computer = ready(0)
+  computer.render([0])
+  expect computer.tick() is :start(Pick { map: 1, .. })
+  expect computer.hear(news(1, [], held: [0, 1])) == []
+  expect computer.unsaved() == [0, 1] and computer.finished.is_empty()
 }

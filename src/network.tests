@@ -5,7 +5,14 @@ import ./helpers { faults_of }
 fn deliveries(computers: Size, links: Links, splits: [Str] = []) -> List<(Int, ComputerId)> {
   faults = faults_of(splits: splits)
   var network = Network.new(computers, links, 1), arrived = List<(Int, ComputerId)>()
-  report = Report { from: 0, sent_at: 10, finished: BitSet.new(), activity: :idle }
+  report = Report {
+    from: 0,
+    sent_at: 10,
+    finished: BitSet.new(),
+    held: BitSet.new(),
+    activity: :idle,
+  }
+
   network.broadcast(report, faults, 10)
   while network.next_arrival() is some(tick) {
     for envelope in network.deliver(faults, tick) { arrived.push((tick, envelope.to)) }
