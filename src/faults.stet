@@ -36,6 +36,21 @@ pub fn Faults.is_down_for_good(self, computer: ComputerId, tick: Int) -> Bool {
   )
 }
 
+// Returns true if the computer is down from this tick on. Unlike `is_down_for_good`, it looks ahead
+// through crashes that overlap or touch, so it's true in tick 27 of 1@27-90 with 1@80.
+pub fn Faults.never_restarts(self, computer: ComputerId, tick: Int) -> Bool {
+  claim result == every later: Int { later < tick or @is_down(computer, later) }
+
+  var at = tick
+  loop {
+    invariant at >= tick and every earlier in tick..at { @is_down(computer, earlier) }
+
+    crash = @crashes.first_where(crash => crash.computer == computer and crash.span.has(at))
+      else return false
+    at = crash.span.until else return true
+  }
+}
+
 // Where splits overlap in time, any one of them is enough to keep two computers apart.
 pub fn Faults.separates(self, a: ComputerId, b: ComputerId, tick: Int) -> Bool {
   @splits.any(split => split.span.has(tick) and split.sides.separates(a, b))

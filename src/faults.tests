@@ -8,6 +8,13 @@ test "a crash lasts from its first tick up to its last, or for good" {
   expect [0, 5, 7, 8, 9].map(tick => faults.next_crash_or_restart(tick)) == [5, 6, 8, 9, none]
 }
 
+test "a computer never restarts if its crashes leave no gap, in whatever order they're written" {
+  faults = faults_of(crashes: ["1@40", "1@20-40", "1@10-25", "1@3-9", "2@0-50", "0@9-10"])
+  expect [2, 3, 9, 10, 39, 40].map(tick => faults.never_restarts(1, tick))
+    == [false, false, false, true, true, true]
+  expect not faults.never_restarts(2, 10)
+}
+
 test "the computers that a split doesn't name stay together" {
   faults = faults_of(splits: ["0,1/2@10-20"])
   expect not faults.separates(0, 1, 10) and not faults.separates(3, 4, 10)
