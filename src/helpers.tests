@@ -35,3 +35,14 @@ pub fn faults_from(mishaps: [Mishap], computers: Size) -> Faults {
 
   faults
 }
+
+// Gives an end to each split that has none, since such a split is refused if there's a drive.
+pub fn healed(mishaps: [Mishap]) -> List<Mishap> {
+  mishaps.map(mishap => {
+    if mishap.kind is :crash(_) {
+      mishap
+    } else {
+      Mishap { ..mishap, length: mishap.length else 255 }
+    }
+  })
+}

@@ -4,30 +4,27 @@
 import random
 import ./computer { Activity, Pick }
 import ./faults { Span }
-import ./helpers { FewComputers, FewMaps, Mishap, faults_from, faults_of }
+import ./helpers { FewComputers, FewMaps, Mishap, faults_from, faults_of, healed }
 import ./network { Links }
 import ./office { Action, Event, Outcome, Scenario }
 import ./ordering { ComputerId, MapId, Orders, Strategy }
 import ./tally { Tally }
 
-data Message {
-  from: ComputerId,
-  to: ComputerId,
-  sent: Int,
-  records: List<Bool>,
-  activity: Activity,
-}
+data Message { from: ComputerId, to: ComputerId, sent: Int, records: List<Bool>, status: Status }
+
+data Status { activity: Activity, held: List<MapId> }
 
 // All that a peer has said since it was last forgotten, and when it was last heard.
-data News { said: Map<Int, Activity> = Map(), tick: Int }  // By the tick of sending.
+data News { said: Map<Int, Status> = Map(), tick: Int }  // By the tick of sending.
 
 // Only the order of sending counts.
-fn News.activity(self) -> Activity { @said[@said.keys().max() else panic("nothing was said")] }
+fn News.status(self) -> Status { @said[@said.keys().max() else panic("nothing was said")] }
 
 data Machine {
   records: List<Bool>,  // By map.
   activity: Activity = :idle,
-  worked: Int = 0,  // Ticks spent on the current render.
+  worked: Int = 0,                // Ticks spent on the current render.
+  held: Map<MapId, Int> = Map(),  // The ticks spent on each.
   news: Map<ComputerId, News> = Map(),
   booted_at: Int? = 0,  // None while it's down.
 }
@@ -85,6 +82,24 @@ fn Model.is_done(self, id: ComputerId) -> Bool {
     )
 }
 
+// Tries every tick up to the last that any crash names, after which nothing changes.
+fn Model.will_restart(self, id: ComputerId) -> Bool {
+  crashes = @scenario.faults.crashes.filter(crash => crash.computer == id)
+  last = crashes.map(crash => crash.span.until else crash.span.from).max() else panic("it's up")
+  for tick in @now..=last {
+    if crashes.all(crash => tick < crash.span.from or tick >= (crash.span.until else last + 1)) {
+      return true
+    }
+  }
+
+  false
+}
+
+fn Model.reaches_drive(self, id: ComputerId) -> Bool {
+  who = @scenario.drive else return true
+  id == who or not @are_apart(id, who)
+}
+
 fn Model.are_apart(self, a: ComputerId, b: ComputerId) -> Bool {
   @scenario.faults.splits.any(split => {
     if not @is_during(split.span) { return false }
@@ -103,11 +118,20 @@ fn Model.end_render(edit self, id: ComputerId, map: MapId, outcome: Outcome) {
   @machines[id].worked = 0
 }
 
+fn Model.end_copy(edit self, id: ComputerId, map: MapId, outcome: Outcome) {
+  ticks = @machines[id].held.swap_remove(map) else panic("it isn't held")
+  @log(id, :ended(map, ticks, outcome))
+}
+
 fn Model.crash_or_restart(edit self, id: ComputerId) {
   was_down = @machines[id].booted_at is none
   if @is_down(id) and not was_down {
     @log(id, :crashed)
-    if @machines[id].activity is :rendering(map) { @end_render(id, map, :lost) }
+    for map in 0..@scenario.maps {
+      if @machines[id].activity == :rendering(map) { @end_render(id, map, :lost) }
+      if @machines[id].held.has(map) and not @will_restart(id) { @end_copy(id, map, :lost) }
+    }
+
     @machines[id].booted_at = none
     @machines[id].news = Map()
   } else if was_down and not @is_down(id) {
@@ -120,22 +144,30 @@ fn Model.deliver(edit self, message: Message) {
   if @is_down(message.to) or @are_apart(message.from, message.to) { return }
   edit machine = @machines[message.to]
   edit news = machine.news.get_or_insert(message.from, News { tick: @now })
-  news.said[message.sent] = message.activity
+  news.said[message.sent] = message.status
   news.tick = @now
   for map, is_finished in message.records {
-    if is_finished { machine.records[map] = true }
-  }
-
-  if machine.activity is :rendering(map) and machine.records[map] {
-    @end_render(message.to, map, :dropped)
+    if not is_finished { continue }
+    @machines[message.to].records[map] = true
+    if @machines[message.to].activity == :rendering(map) { @end_render(message.to, map, :dropped) }
+    if @machines[message.to].held.has(map) { @end_copy(message.to, map, :dropped) }
   }
 }
 
 fn Model.work(edit self, id: ComputerId) {
   if @machines[id].activity is :rendering(map) and @machines[id].worked == @durations[map] {
-    @machines[id].records[map] = true
-    is_first = @saved.add(map)
-    @end_render(id, map, if is_first { :saved } else { :saved_again })
+    @machines[id].held[map] = @machines[id].worked
+    @machines[id].activity = :idle
+    @machines[id].worked = 0
+    if not @reaches_drive(id) { @log(id, :held(map)) }
+  }
+
+  if @reaches_drive(id) {
+    for map in @machines[id].held.keys().sorted() {
+      @machines[id].records[map] = true
+      is_first = @saved.add(map)
+      @end_copy(id, map, if is_first { :saved } else { :saved_again })
+    }
   }
 
   now = @now
@@ -147,7 +179,7 @@ fn Model.work(edit self, id: ComputerId) {
   }
 
   if @machines[id].activity is not :stopped
-      or @machines[id].news.any((_, news) => news.activity() is not :stopped) {
+      or @machines[id].news.any((_, news) => news.status().activity is not :stopped) {
     @send(id)
   }
 }
@@ -168,8 +200,10 @@ fn Model.draft(self, id: ComputerId) -> Pick? {
   machine = @machines[id]
   members = (machine.news.keys() + [id]).sorted()
   var is_left = machine.records.map(is_finished => not is_finished), share = List<MapId>()
+  for map, _ in machine.held { is_left[map] = false }
   for _, news in machine.news {
-    if news.activity() is :rendering(map) { is_left[map] = false }
+    if news.status().activity is :rendering(map) { is_left[map] = false }
+    for map in news.status().held { is_left[map] = false }
   }
 
   remaining = is_left.count(each => each)
@@ -193,7 +227,7 @@ fn Model.send(edit self, from: ComputerId) {
       to,
       sent: @now,
       records: @machines[from].records,
-      activity: @machines[from].activity,
+      status: Status { activity: @machines[from].activity, held: @machines[from].held.keys() },
     }
 
     @messages.get_or_insert(arrival, []).push(message)
@@ -259,4 +293,51 @@ test "a small job is the same as the model's, however its reports overtake each 
   }
 
   expect_same_as_model(scenario, :same)
+}
+
+test "any run with a drive is the same as the plain model's" (
+  strategy: Strategy,
+  maps: FewMaps,
+  computers: FewComputers,
+  drive: u8,
+  mishaps: List<Mishap>,
+  links: Links,
+  short_delay: u8?,
+  seed: Int,
+) {
+  max_delay = if short_delay is some(ticks) { 1 + Int(ticks) % 12 } else { links.max_delay }
+  scenario = Scenario {
+    maps,
+    computers,
+    faults: faults_from(healed(mishaps), computers),
+    links: Links { ..links, max_delay },
+    seed,
+    drive: drive % computers,
+  }
+
+  expect_same_as_model(scenario, strategy)
+}
+
+// Computers 1 and 2 are cut off from the drive until tick 40, and crashes fall before, on and after
+// that tick. Those of computer 1 overlap, touch, or leave it up for a single tick.
+test "a small job with a drive is the same as the model's, whenever a holder crashes" {
+  from = each(10..45)
+  crashes = each(
+    ["1@{from}"],
+    ["1@{from}-{from + 3}"],
+    ["1@{from}-{from + 12}", "0@20"],
+    ["1@{from}-{from + 6}", "1@{from + 5}"],
+    ["1@{from}-{from + 6}", "1@{from + 6}"],
+    ["1@{from}-{from + 6}", "1@{from + 7}"],
+  )
+  scenario = Scenario {
+    maps: 6,
+    computers: 3,
+    faults: faults_of(crashes: crashes, splits: ["0@0-40"]),
+    links: Links { max_delay: each(1, 8) },
+    seed: from,
+    drive: 0,
+  }
+
+  expect_same_as_model(scenario, :shuffled)
 }

@@ -2,7 +2,7 @@
 // stands for the physical world: it renders, saves, crashes and carries messages, and it makes no
 // decision for any computer.
 import bitset { BitSet }
-import ./computer { Computer, Pick }
+import ./computer { Activity, Computer, Pick }
 import ./faults { Faults }
 import ./network { Envelope, Links, Network, is_subset }
 import ./ordering { ComputerId, MapId, Orders, Strategy }
@@ -17,6 +17,7 @@ pub data Scenario {
   faults: Faults = Faults {},
   links: Links = Links {},
   seed: Int = 1,
+  drive: ComputerId? = none,  // Who the shared drive sits beside, if there is one.
 }
 
 // Returns about how long the job takes if nothing goes wrong, which is at least one tick.
@@ -26,15 +27,16 @@ pub fn healthy_ticks(maps: Size, computers: Size) -> Int {
   1 + maps.ceil_div(computers) * (min_render_ticks + max_render_ticks) / 2
 }
 
-// How a render ends.
+// What becomes of a render, whether or not its map was held for a while.
 pub type Outcome =
   | saved        // It's the map's first saved result.
   | saved_again  // Another computer had saved the map already.
-  | dropped      // The computer heard partway through that the map was finished.
+  | dropped      // The computer heard that the map was finished before it could save it.
   | lost         // The computer crashed.
 
 pub type Action =
   | started(Pick)
+  | held(MapId)  // The render is complete, but the drive is out of reach.
   | ended(map: MapId, ticks: Int, outcome: Outcome)
   | crashed
   | restarted
@@ -47,6 +49,7 @@ type Desk { computer: Computer, is_down: Bool = false, started_at: Int = 0 }
 type Office {
   maps: Size,
   faults: Faults,
+  drive: ComputerId?,
   render_ticks: List<Int>,  // By map.
   desks: List<Desk>,
   network: Network,
@@ -56,7 +59,7 @@ type Office {
 }
   claim every desk in @desks { desk.computer.orders.maps == @maps }
   claim every method {
-    @faults == old @faults and @render_ticks == old @render_ticks
+    @faults == old @faults and @drive == old @drive and @render_ticks == old @render_ticks
   }
 
   // Each computer has its own id and the same orders, which peers need if they're to divide alike.
@@ -113,6 +116,7 @@ fn Office.new(scenario: Scenario, strategy: Strategy) -> Office {
 
   // The comparison is fair: the strategy decides the orders, and nothing else.
   claim result.faults == scenario.faults and result.render_ticks == render_ticks_of(scenario)
+  claim result.drive == scenario.drive
   claim identical(result.network, Network.new(scenario.computers, scenario.links, scenario.seed))
   claim every desk in result.desks {
     desk.computer.orders.by_computer
@@ -123,6 +127,7 @@ fn Office.new(scenario: Scenario, strategy: Strategy) -> Office {
   Office {
     maps: scenario.maps,
     faults: scenario.faults,
+    drive: scenario.drive,
     render_ticks: render_ticks_of(scenario),
     desks: List.filled_by(scenario.computers, id => Desk { computer: Computer.new(id, orders) }),
     network: Network.new(scenario.computers, scenario.links, scenario.seed),
@@ -184,7 +189,7 @@ fn Office.step(edit self) -> Bool {
     }
 
     if @desks[id].is_down { continue }
-    @save_if_rendered(id)
+    @finish_and_save(id)
     @decide(id)
     report = @desks[id].computer.report(@now) else continue
     @network.broadcast(report, @faults, @now)
@@ -262,7 +267,13 @@ fn Office.apply_crashes(edit self, id: ComputerId) {
   @desks[id].is_down = is_down
   @log(id, if is_down { :crashed } else { :restarted })
   if not is_down { return }
-  if @desks[id].computer.activity is :rendering(map) { @log_end(id, map, :lost) }
+  activity = @desks[id].computer.activity
+  if not @desks[id].computer.held.is_empty() and @faults.never_restarts(id, @now) {
+    for map in @desks[id].computer.unsaved() { @log_waste(id, map, activity, :lost) }
+  } else if activity is :rendering(map) {
+    @log_waste(id, map, activity, :lost)
+  }
+
   @desks[id].computer.crash()
 }
 
@@ -272,18 +283,34 @@ fn Office.receive(edit self, envelope: Envelope) {
   edit desk = @desks[envelope.to]
   if desk.is_down { return }
   before = desk.computer.activity
-  desk.computer.hear(envelope.report)
-  if before is :rendering(map) and desk.computer.activity != before {
-    @log_end(envelope.to, map, :dropped)
-  }
+  dropped = desk.computer.hear(envelope.report)
+  for map in dropped { @log_waste(envelope.to, map, before, :dropped) }
 }
 
-fn Office.save_if_rendered(edit self, id: ComputerId) {
-  :rendering(map) = @desks[id].computer.activity else return
-  if @now - @desks[id].started_at < @render_ticks[map] { return }
-  @log_end(id, map, if @saved.has(map) { :saved_again } else { :saved })
-  @saved.add(map)
-  @desks[id].computer.finish_render(map)
+// Finishes a render whose time is up, and then saves all that the computer holds, if it can.
+fn Office.finish_and_save(edit self, id: ComputerId) {
+  can_save = @can_save(id)
+  if @desks[id].computer.activity is :rendering(map)
+      and @now - @desks[id].started_at >= @render_ticks[map] {
+    @desks[id].computer.finish_render(map)
+    if not can_save { @log(id, :held(map)) }
+  }
+
+  if can_save and not @desks[id].computer.held.is_empty() { @save_held(id) }
+}
+
+// With no shared drive, a computer that's up can always save.
+fn Office.can_save(self, id: ComputerId) -> Bool {
+  beside = @drive else return true
+  not @faults.separates(id, beside, @now)
+}
+
+fn Office.save_held(edit self, id: ComputerId) {
+  for map in @desks[id].computer.held.list() {
+    @log(id, :ended(map, @render_ticks[map], if @saved.has(map) { :saved_again } else { :saved }))
+    @saved.add(map)
+  }
+
   @desks[id].computer.record_saved()
 }
 
@@ -298,8 +325,16 @@ fn Office.decide(edit self, id: ComputerId) {
   }
 }
 
-fn Office.log_end(edit self, id: ComputerId, map: MapId, outcome: Outcome) {
-  @log(id, :ended(map, @now - @desks[id].started_at, outcome))
+// Logs work that will never be saved, given what the computer was doing. A held map has had all its
+// ticks, and a render in progress has had only those so far.
+fn Office.log_waste(edit self, id: ComputerId, map: MapId, activity: Activity, outcome: Outcome) {
+  ticks = if activity == :rendering(map) {
+    @now - @desks[id].started_at
+  } else {
+    @render_ticks[map]
+  }
+
+  @log(id, :ended(map, ticks, outcome))
 }
 
 fn Office.log(edit self, id: ComputerId, action: Action) {

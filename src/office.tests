@@ -1,4 +1,4 @@
-import ./helpers { FewComputers, FewMaps, Mishap, faults_from, faults_of }
+import ./helpers { FewComputers, FewMaps, Mishap, faults_from, faults_of, healed }
 
 fn outcomes(events: [Event], wanted: Outcome) -> Int {
   events.count(event => event.action is :ended(_, _, outcome) and outcome == wanted)
@@ -116,27 +116,46 @@ fn learned_at(history: History, computers: Size) -> List<Map<MapId, Int>> {
   learned
 }
 
+fn is_cut_off(scenario: Scenario, computer: ComputerId, tick: Int) -> Bool {
+  scenario.drive is some(beside) and scenario.faults.separates(computer, beside, tick)
+}
+
 // Checks a run from its log and the messages that arrived, without asking any computer what it
 // knows.
 fn audit(scenario: Scenario, history: History) {
   render_ticks = render_ticks_of(scenario)
   learned = learned_at(history, scenario.computers)
   var saved = Set<MapId>(), stopped = Set<ComputerId>(), renders = Map<ComputerId, (MapId, Int)>()
+  var copies = Set<(ComputerId, MapId)>()
   for Event { tick, computer, action } in history.events {
     is_down = scenario.faults.is_down(computer, tick)
     known = learned[computer].filter_map((map, at) => if at <= tick { map } else { none })
     match action {
       :started(pick) => {
         expect not is_down and not stopped.has(computer) and not renders.has(computer)
-        expect not known.has(pick.map)
+        expect not known.has(pick.map) and not copies.has((computer, pick.map))
         renders[computer] = (pick.map, tick)
       }
+      :held(map) => {
+        expect renders.swap_remove(computer) == (map, tick - render_ticks[map])
+        expect not is_down and is_cut_off(scenario, computer, tick) and copies.add((computer, map))
+      }
       :ended(map, ticks, outcome) => {
-        expect renders.swap_remove(computer) == (map, tick - ticks)
+        if copies.swap_remove((computer, map)) {
+          expect ticks == render_ticks[map]
+          if outcome is :lost {
+            expect not history.events.any(later => later.computer == computer and later.tick > tick)
+          }
+        } else {
+          expect renders.swap_remove(computer) == (map, tick - ticks)
+        }
+
         expect is_down == (outcome is :lost) and ticks <= render_ticks[map]
         if outcome is :saved_again | :dropped { expect saved.has(map) }
         if outcome is :saved { expect saved.add(map) }
-        if outcome is :saved | :saved_again { expect ticks == render_ticks[map] }
+        if outcome is :saved | :saved_again {
+          expect ticks == render_ticks[map] and not is_cut_off(scenario, computer, tick)
+        }
 
         // A render goes on until the very tick in which its computer learns that it's finished.
         if outcome is :lost {
@@ -155,7 +174,7 @@ fn audit(scenario: Scenario, history: History) {
     }
   }
 
-  expect renders.is_empty()
+  expect renders.is_empty() and copies.is_empty()
   for id in 0..scenario.computers {
     dies = scenario.faults.crashes.any(crash => crash.computer == id and crash.span.until is none)
     expect dies or stopped.has(id)
@@ -179,6 +198,42 @@ test "whatever fails, nobody stops early and every survivor sees the job through
 ) {
   scenario = Scenario { maps, computers, faults: faults_from(mishaps, computers), links, seed }
   check_run(scenario, strategy)
+}
+
+test "with a drive too, nobody stops early and every survivor sees the job through" (
+  strategy: Strategy,
+  maps: FewMaps,
+  computers: FewComputers,
+  drive: u8,
+  mishaps: List<Mishap>,
+  links: Links,
+  seed: Int,
+) {
+  faults = faults_from(healed(mishaps), computers)
+  check_run(Scenario { maps, computers, faults, links, seed, drive: drive % computers }, strategy)
+}
+
+test "a drive that nobody is cut off from changes nothing, whatever else fails" (
+  strategy: Strategy,
+  maps: FewMaps,
+  computers: FewComputers,
+  drive: u8,
+  mishaps: List<Mishap>,
+  links: Links,
+  seed: Int,
+) {
+  faults = Faults { crashes: faults_from(mishaps, computers).crashes }
+  scenario = Scenario { maps, computers, faults, links, seed }
+  expect run(Scenario { ..scenario, drive: drive % computers }, strategy) == run(scenario, strategy)
+}
+
+// Computer 1 holds a map through its outage, and may come back before or after its split ends.
+test "skipping the quiet ticks gives the same run when a computer that's down holds a map" {
+  faults = faults_of(crashes: ["1@21-150", each("2@0-20", "2@26-27", "2@45")], splits: [
+    each("1@0-30", "1@0-150", "1@0-170", "0@0-60"),
+  ])
+  links = Links { max_delay: each(1, 8, 30, 200) }
+  check_run(Scenario { maps: 3, computers: 3, faults, links, seed: each(1..=4), drive: 0 }, :same)
 }
 
 // Generated runs are seldom quiet, so these have long outages and slow messages to skip between.

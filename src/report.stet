@@ -26,6 +26,7 @@ fn describe(action: Action) -> Text {
       members = pick.members.with_noun("member", "members")
       "starts map {pick.map} (its share is {pick.share} of {pick.remaining}, with {members})"
     }
+    :held(map) => "holds map {map}"
     :ended(map, _, :saved) => "saves map {map}"
     :ended(map, _, :saved_again) => "saves map {map}, a duplicate"
     :ended(map, _, :dropped) => "drops map {map}, a duplicate"

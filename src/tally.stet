@@ -44,7 +44,7 @@ pub fn Tally.of(events: [Event]) -> Tally {
       }
       :ended(_, ticks, :lost) => tally.lost_ticks += ticks
       :stopped => tally.stopped += 1
-      :started(_) | :crashed | :restarted => {}
+      :started(_) | :held(_) | :crashed | :restarted => {}
     }
   }
 
