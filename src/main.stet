@@ -1,11 +1,12 @@
 // The command, which runs one scenario under each ordering strategy and compares them.
 import cli
 import io
+import system
 import ./chaos { Chaos }
 import ./faults { Crash, Faults, Split }
 import ./network { Delay, Links, Percent }
 import ./office { Scenario }
-import ./ordering { Strategy }
+import ./ordering { ComputerId, Strategy }
 import ./report { Row }
 import ./tally { Tally }
 
@@ -18,6 +19,7 @@ type Computers = Int where 1 <= it <= 4_294_967_295
 data Options {
   maps: Count = 300,  // how many maps to render
   computers: Computers = 8,  // how many computers share them
+  drive: ComputerId?,  // finish a map only by saving it to a shared drive beside this computer
   crashes: List<Crash>,  // take a computer down, for good (3@40) or for a while (3@40-90)
   splits: List<Split>,  // cut groups off from each other and the rest (0,1/2,3@10-200 or all@0-50)
   random_crashes: Count = 0,  // add this many crashes, chosen by the seed
@@ -32,6 +34,7 @@ data Options {
 Options is cli.Cli {
   maps as "--maps N",
   computers as "--computers N",
+  drive as "--drive WHO",
   crashes as "--crash WHO@WHEN",
   splits as "--split GROUPS@WHEN",
   random_crashes as "--random-crashes N",
@@ -50,6 +53,13 @@ fn scenario_of(options: Options) -> Scenario {
       and result.links.max_delay == options.delay
       and result.links.loss == options.loss
       and result.seed == options.seed
+      and result.drive == options.drive
+  }
+
+  // A drive is beside a computer that's there, and no split keeps anybody from it forever.
+  claim if succeeds and options.drive is some(beside) {
+    beside < options.computers
+      and every split in result.faults.splits { split.span.until is not none }
   }
 
   // It has the faults that were written out, and then as many random ones as were asked for.
@@ -68,10 +78,18 @@ fn scenario_of(options: Options) -> Scenario {
   }
 
   if faults.unknown_computer(options.computers) is some(unknown) {
-    fail cli.invalid(
-      "mapdesk",
-      "there's no computer {unknown}: they go from 0 to {options.computers - 1}",
-    )
+    refuse_computer(unknown, options.computers)
+  }
+
+  if options.drive is some(beside) {
+    if beside >= options.computers { refuse_computer(beside, options.computers) }
+    if faults.splits.first_where(split => split.span.until is none) is some(split) {
+      written = system.unquoted_line("{split}")
+      fail cli.invalid(
+        "mapdesk",
+        "--split {written} never ends, so a computer might wait forever for the drive",
+      )
+    }
   }
 
   Scenario {
@@ -80,7 +98,12 @@ fn scenario_of(options: Options) -> Scenario {
     faults,
     links: Links { max_delay: options.delay, loss: options.loss },
     seed: options.seed,
+    drive: options.drive,
   }
+}
+
+fn refuse_computer(unknown: ComputerId, computers: Computers) {
+  fail cli.invalid("mapdesk", "there's no computer {unknown}: they go from 0 to {computers - 1}")
 }
 
 fn exit_code(rows: [Row], maps: Size) -> u8 {

@@ -6,11 +6,12 @@ import ./tally { Tally }
 
 pub data Row { strategy: Strategy, tally: Tally }
 
-// Describes a scenario, with each fault written as the option that would repeat it.
+// Describes a scenario, with the drive and each fault written as the option that would repeat it.
 pub fn heading(scenario: Scenario) -> Text {
   var text = "{scenario.maps.with_noun("map", "maps")}, "
   text.add("{scenario.computers.with_noun("computer", "computers")}, seed {scenario.seed}, ")
   text.add("delay up to {scenario.links.max_delay}, loss {scenario.links.loss}%\n")
+  if scenario.drive is some(beside) { text.add("  --drive {beside}\n") }
   for crash in scenario.faults.crashes { text.add("  --crash {crash}\n") }
   for split in scenario.faults.splits { text.add("  --split {split}\n") }
   text
