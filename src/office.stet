@@ -80,6 +80,9 @@ type Office {
   }
   claim nobody_stops_early(@events, @maps)
 
+  // So a map has no record, and doesn't count as finished, until it has got to the drive.
+  claim saves_only_in_reach(@events, @faults, @drive)
+
 spec fn shows_save(events: [Event], map: Int) -> Bool {
   any event in events { event.action is :ended(ended, _, :saved) and ended == map }
 }
@@ -92,9 +95,24 @@ spec fn nobody_stops_early(events: [Event], maps: Int) -> Bool {
   }
 }
 
+// The computer is up, and no split separates it from the drive, if there is one.
+spec fn is_in_reach(faults: Faults, drive: ComputerId?, id: ComputerId, tick: Int) -> Bool {
+  not faults.is_down(id, tick)
+    and if drive is some(beside) { not faults.separates(id, beside, tick) }
+}
+
+spec fn saves_only_in_reach(events: [Event], faults: Faults, drive: ComputerId?) -> Bool {
+  every event in events {
+    if event.action is :ended(_, _, :saved | :saved_again) {
+      is_in_reach(faults, drive, event.computer, event.tick)
+    }
+  }
+}
+
 // Runs until each computer has stopped or is down for good.
 pub fn run(scenario: Scenario, strategy: Strategy) -> List<Event> {
   claim nobody_stops_early(result, scenario.maps)
+  claim saves_only_in_reach(result, scenario.faults, scenario.drive)
   claim before Office.new(given, chosen) { identical(given, scenario) and chosen == strategy }
 
   var office = Office.new(scenario, strategy)
@@ -216,6 +234,14 @@ spec fn Office.keeps_records_of(self, before: Office) -> Bool {
   }
 }
 
+// No other desk has changed, and this one hasn't gone down or come back.
+spec fn Office.differs_only_at(self, id: Int, before: Office) -> Bool {
+  @desks.size == before.desks.size and every other in 0..@desks.size {
+    @desks[other].is_down == before.desks[other].is_down
+      and (other == id or identical(@desks[other], before.desks[other]))
+  }
+}
+
 // The receiver of each message has its records, unless it's down or cut off from the sender.
 spec fn Office.has_taken_in(self, envelopes: [Envelope]) -> Bool {
   every envelope in envelopes {
@@ -269,9 +295,9 @@ fn Office.apply_crashes(edit self, id: ComputerId) {
   if not is_down { return }
   activity = @desks[id].computer.activity
   if not @desks[id].computer.held.is_empty() and @faults.never_restarts(id, @now) {
-    for map in @desks[id].computer.unsaved() { @log_waste(id, map, activity, :lost) }
+    @log_waste(id, @desks[id].computer.unsaved(), activity, :lost)
   } else if activity is :rendering(map) {
-    @log_waste(id, map, activity, :lost)
+    @log_waste(id, [map], activity, :lost)
   }
 
   @desks[id].computer.crash()
@@ -284,11 +310,22 @@ fn Office.receive(edit self, envelope: Envelope) {
   if desk.is_down { return }
   before = desk.computer.activity
   dropped = desk.computer.hear(envelope.report)
-  for map in dropped { @log_waste(envelope.to, map, before, :dropped) }
+  @log_waste(envelope.to, dropped, before, :dropped)
 }
 
 // Finishes a render whose time is up, and then saves all that the computer holds, if it can.
 fn Office.finish_and_save(edit self, id: ComputerId) {
+  proved require not @faults.is_down(id, @now)
+
+  // A computer that reaches the drive is left holding nothing.
+  claim if is_in_reach(@faults, @drive, id, @now) {
+    every map: Int { not @desks[id].computer.held.has(map) }
+  }
+
+  claim @differs_only_at(id, old self)
+  claim is_subset((old @desks)[id].computer.finished, @desks[id].computer.finished)
+  claim (old @events).is_prefix_of(@events) and no_starts_from(@events, (old @events).size)
+
   can_save = @can_save(id)
   if @desks[id].computer.activity is :rendering(map)
       and @now - @desks[id].started_at >= @render_ticks[map] {
@@ -306,7 +343,24 @@ fn Office.can_save(self, id: ComputerId) -> Bool {
 }
 
 fn Office.save_held(edit self, id: ComputerId) {
-  for map in @desks[id].computer.held.list() {
+  proved require is_in_reach(@faults, @drive, id, @now)
+
+  // The maps that gain a result are exactly those that the computer held.
+  claim every map: Int {
+    @saved.has(map) == ((old @saved).has(map) or (old @desks)[id].computer.held.has(map))
+  }
+
+  claim (old @events).is_prefix_of(@events) and no_starts_from(@events, (old @events).size)
+
+  spec before = self
+  held = @desks[id].computer.held.list()
+  for at, map in held {
+    invariant every other: Int {
+      @saved.has(other) == (before.saved.has(other) or any done in held[..at] { done == other })
+    }
+
+    invariant before.events.is_prefix_of(@events) and no_starts_from(@events, before.events.size)
+
     @log(id, :ended(map, @render_ticks[map], if @saved.has(map) { :saved_again } else { :saved }))
     @saved.add(map)
   }
@@ -315,6 +369,14 @@ fn Office.save_held(edit self, id: ComputerId) {
 }
 
 fn Office.decide(edit self, id: ComputerId) {
+  claim @differs_only_at(id, old self)
+  claim identical(@desks[id].computer.finished, (old @desks)[id].computer.finished)
+  claim (old @events).is_prefix_of(@events) and every at, event in @events {
+    if at >= (old @events).size and event.action is :started(pick) {
+      event.computer == id and not @desks[id].computer.finished.has(pick.map)
+    }
+  }
+
   match @desks[id].computer.tick() {
     :carry_on => {}
     :start(pick) => {
@@ -327,19 +389,34 @@ fn Office.decide(edit self, id: ComputerId) {
 
 // Logs work that will never be saved, given what the computer was doing. A held map has had all its
 // ticks, and a render in progress has had only those so far.
-fn Office.log_waste(edit self, id: ComputerId, map: MapId, activity: Activity, outcome: Outcome) {
-  ticks = if activity == :rendering(map) {
-    @now - @desks[id].started_at
-  } else {
-    @render_ticks[map]
-  }
+fn Office.log_waste(
+  edit self,
+  id: ComputerId,
+  maps: [MapId],
+  activity: Activity,
+  outcome: Outcome,
+) {
+  proved require outcome is :dropped | :lost
+  claim (old @events).is_prefix_of(@events) and no_starts_from(@events, (old @events).size)
 
-  @log(id, :ended(map, ticks, outcome))
+  for map in maps {
+    ticks = if activity == :rendering(map) {
+      @now - @desks[id].started_at
+    } else {
+      @render_ticks[map]
+    }
+
+    @log(id, :ended(map, ticks, outcome))
+  }
 }
 
 fn Office.log(edit self, id: ComputerId, action: Action) {
   proved require if action is :stopped {
     every map in 0..@maps { @saved.has(map) }
+  }
+
+  proved require if action is :ended(_, _, :saved | :saved_again) {
+    is_in_reach(@faults, @drive, id, @now)
   }
 
   claim @events == old @events + [Event { tick: @now, computer: id, action }]
