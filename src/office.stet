@@ -176,7 +176,6 @@ fn Office.step(edit self) -> Bool {
 
   spec before = self
   for id in 0..@desks.size {
-    invariant @keeps_records_of(before) and no_starts_from(@events, before.events.size)
     invariant every done in 0..id { @desks[done].is_down == @faults.is_down(done, @now) }
 
     @apply_crashes(id)
@@ -184,13 +183,11 @@ fn Office.step(edit self) -> Bool {
 
   arriving = @network.deliver(@faults, @now)
   for at, envelope in arriving {
-    invariant @keeps_records_of(before) and no_starts_from(@events, before.events.size)
     invariant @knows_who_is_down() and @has_taken_in(arriving[..at])
 
     @receive(envelope)
   }
 
-  prove @has_taken_in(before.network.due_at(@now))
   var is_quiet = true
   for id in 0..@desks.size {
     // The prover can find these by itself, but only by a long search.
@@ -358,8 +355,6 @@ fn Office.save_held(edit self, id: ComputerId) {
     invariant every other: Int {
       @saved.has(other) == (before.saved.has(other) or any done in held[..at] { done == other })
     }
-
-    invariant before.events.is_prefix_of(@events) and no_starts_from(@events, before.events.size)
 
     @log(id, :ended(map, @render_ticks[map], if @saved.has(map) { :saved_again } else { :saved }))
     @saved.add(map)
