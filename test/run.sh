@@ -27,6 +27,15 @@ bad_day='--maps 2000 --computers 40 --delay 3 --loss 20 --crash 0@100 --crash 7@
 expect_rows ' 2000/2000 .* 39/40$'
 "$PROGRAM" $bad_day | diff out -
 
+# So does one with a drive, where computer 7 holds maps through a crash and 0 dies holding some.
+"$PROGRAM" $bad_day --drive 4 > out
+expect_rows ' 2000/2000 .* 39/40$'
+"$PROGRAM" $bad_day --drive 4 | diff out -
+
+# The drive's own computer is dead, so nothing is finished until the others' long wait is over.
+"$PROGRAM" --drive 0 --crash 0@0 --split 0@0-100000 > out
+expect_rows ' 300/300 .* 100000 +7/8$'
+
 # A report that can't be written is an error, and not a silent success.
 if [ -w /dev/full ]; then
   code=0
