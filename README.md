@@ -27,10 +27,10 @@ from 50 to 300. More to try, and `--help` lists every option:
 
 | Column | Meaning |
 |-|-|
-| finished | Maps with a saved result. A result is permanent, even if the computer that saved it never comes back |
-| duplicates, duplicated ticks | Renders, whole or dropped partway, of a map that another computer saved first, and the time they took |
+| finished | Maps with a saved result, which with `--drive` means on the drive. A result is permanent, even if the computer that saved it never comes back |
+| duplicates, duplicated ticks | Renders, whether saved or dropped, of a map that another computer saved first, and the time they took |
 | overhead | Duplicated ticks as a share of the ticks that went into first results |
-| lost ticks | Rendering that a crash cut short |
+| lost ticks | Rendering that a crash cut short, and all that went into maps held by a computer that never restarts |
 | done at | The tick in which every map had a result, though no computer may know it yet |
 | stopped | Computers that learned that the job was done |
 
@@ -42,15 +42,42 @@ would be done at about 40.
 It exits with 0 if every strategy finished every map, 1 if all the computers died first, 2 for a bad
 option, 3 if the report couldn't be written, and 102 if it was refused more memory.
 
+## A shared drive
+Without a drive, a map is finished as soon as it's rendered, wherever that is. With `--drive WHO`,
+it isn't finished until it's on a drive that sits beside computer WHO:
+
+    $ tmp/main --drive 4 --crash 2@300 --crash 5@50-300 --split 0,1,2,3@0-400
+    300 maps, 8 computers, seed 1, delay up to 1, loss 0%
+      --drive 4
+      --crash 2@300
+      --crash 5@50-300
+      --split 0,1,2,3@0-400
+
+    strategy   finished  duplicates  duplicated ticks  overhead  lost ticks  done at  stopped
+    same        300/300         120              1188     38.7%         302      665      7/8
+    opposite    300/300          97               926     30.2%         302      631      7/8
+    staggered   300/300           9                70      2.3%         298      507      7/8
+    shuffled    300/300          45               492     16.0%         305      567      7/8
+    grid        300/300          56               565     18.4%         303      573      7/8
+
+Computers 0 to 3 can't reach the drive until tick 400, so they hold what they render on their own
+disks, and save it then. Computer 2 dies first, so all its work is lost and has to be done again.
+
+The drive never fails, even while WHO is down, and only a split cuts a computer off from it. Held
+maps survive a crash if the computer restarts. Peers leave a held map alone while they hear from its
+holder. A split that never ends is refused with `--drive`, since a computer might wait forever. A
+long wait is slow to simulate: see "How large a job can be".
+
 ## How it works
-In each tick, a computer broadcasts its completion records and the map that it's rendering. Its
-members are itself and the peers that it has heard lately. When it's free, it divides the remaining
-maps by a draft, in which the members take turns to pick the first that's left in their own orders,
-and it starts the first map of its share. Alone, that's just the next map in its own order.
+In each tick, a computer broadcasts its completion records, the map that it's rendering and any that
+it holds. Its members are itself and the peers that it has heard lately. When it's free, it divides
+the remaining maps by a draft, in which the members take turns to pick the first that's left in
+their own orders, and it starts the first map of its share. Alone, that's just the next map in its
+own order.
 
 With a delay above 1, reports can overtake each other. One that was sent before the news that a
 computer has of its sender is late: it gives its records and counts as hearing from the sender, but
-doesn't change what the sender is believed to be doing.
+doesn't change what the sender is believed to be doing or holding.
 
 | Strategy | Each computer's order |
 |-|-|
@@ -66,7 +93,7 @@ src/office.stet and src/network.stet simulate the world around them.
 ## What's proved
 These hold for every input, of any call that returns. It isn't proved that a run ends. What a
 computer does in its turn is proved, but it's only tested that each one that's up gets a turn in
-every tick, and is told correctly what its peers were rendering.
+every tick, and is told correctly what its peers were rendering and holding.
 
 **Stopping**
 - In every run, whatever the faults, no computer stops until every map has really been saved.
@@ -78,6 +105,16 @@ every tick, and is told correctly what its peers were rendering.
   sender, the receiver gets its records, and starts none of those maps in that tick or later. A
   computer that's down learns nothing. Who is down or cut off in a given tick is only tested, and
   so is the sending of messages.
+
+**The drive**
+- In every run, no map has a completion record or counts as finished until it has been saved by a
+  computer that was up, and not cut off from the drive, in that tick. Who is down or cut off in a
+  given tick is only tested.
+- A computer that reaches the drive in its turn saves all that it holds.
+- A computer never starts a map that it holds, or that its news says a peer holds.
+- A computer keeps a held map, even through a crash, until it saves it or gets its record. That the
+  map counts as lost if the computer never restarts is only tested.
+- No run with a drive has a split that never ends, or a WHO that isn't a computer.
 
 **Late reports**
 - While a computer has news of a peer, that's never replaced by something that the peer said
@@ -92,8 +129,8 @@ every tick, and is told correctly what its peers were rendering.
 **Dividing**
 - A division gives each remaining map to exactly one member, and shares differ by at most one.
 - A computer's members are exactly itself and the peers that it has heard lately. Its remaining maps
-  are exactly those that it has no record of, and that none of those peers is rendering, by its news
-  of them. That "lately" means 5 ticks is only tested.
+  are exactly those that it has no record of and doesn't hold, and that none of those peers is
+  rendering or holding, by its news of them. That "lately" means 5 ticks is only tested.
 - All the computers in a run have the same orders, and every order has every map.
 - Peers with the same members and remaining maps divide them identically. Each starts only the first
   map of its own share, so two of them never start the same map. Peers whose news differs still can.
@@ -101,11 +138,12 @@ every tick, and is told correctly what its peers were rendering.
   remains, it waits only if it has a member with a lower id.
 
 **Simulating and reporting**
-- The scenario has the maps, computers, delay, loss and seed that the options give, with the faults
-  that were written out and the right number of random ones. Reading the options is only tested.
-- Every strategy is given that same scenario, with the same faults and the same time for each map.
-  That a render then takes that time, and that each row is run with the strategy that it names, is
-  only tested.
+- The scenario has the maps, computers, drive, delay, loss and seed that the options give, with the
+  faults that were written out and the right number of random ones. Reading the options is only
+  tested.
+- Every strategy is given that same scenario, with the same drive and faults, and the same time for
+  each map. That a render then takes that time, and that each row is run with the strategy that it
+  names, is only tested.
 - Skipping quiet ticks passes over no message, crash or restart. That news ages as it would have,
   and that the run is otherwise the same, is only tested.
 - The counts of finished maps, duplicates and stopped computers agree with the run's log, and each
@@ -117,11 +155,14 @@ every tick, and is told correctly what its peers were rendering.
 ## What's only tested
 Besides the parts named above:
 - Every survivor stops, so the job is finished if one computer stays alive. src/office.tests tries
-  this on generated crashes, splits, delays and losses. It audits each start, drop and stop against
-  the records that were delivered, and compares each run with one that plays every tick.
+  this on generated crashes, splits, delays and losses, with and without a drive. It audits each
+  start, drop and stop against the records that were delivered, and compares each run with one that
+  plays every tick.
 - With no faults, no loss and a delay of 1, nothing is duplicated.
+- With no splits, a drive changes nothing in a run.
 - A whole run has the same log as a slow, plain version of the rules, and the totals match that
-  version's own count of the effort. It's in src/model.tests, and shares only the orders.
+  version's own count of the effort, with and without a drive. It's in src/model.tests, and shares
+  only the orders.
 - The draft follows each member's order, and the orders are the ones described above. On the grid,
   every pair's overlap is checked after every map, for up to 1,000 maps and 60 computers.
 - The network's delays and losses, the notation for faults, and the spread of random ones.
@@ -137,6 +178,10 @@ has a crash or a restart ahead of it.
 Hundreds of maps on a hundred computers take seconds at most. Nothing checks that a larger job fits
 in memory, or will end soon:
 - Time grows with the square of the maps. 10,000 take about 5 seconds, and 20,000 about 20.
-- Time and memory grow with the square of the computers. 2,000 take about 170 MB.
+- Time and memory grow with the square of the computers. 2,000 take about 140 MB.
 - Old reports make stopped computers answer, so a huge delay is costly during a long outage.
-  `--computers 20 --delay 100000 --crash 1@0-1000000` takes about 20 seconds and 250 MB.
+  `--computers 20 --delay 100000 --crash 1@0-1000000` takes about 20 seconds and 270 MB.
+- A computer that waits for the drive keeps reporting, so every tick of the wait is played, and time
+  grows with its length. `--drive 0 --split 0@0-1000000` takes about 13 seconds for all five
+  strategies, so a billion ticks would take about 4 hours. With 100 computers, 10,000 ticks take
+  about 15 seconds. With a huge delay, the wait's reports also pile up in memory.
