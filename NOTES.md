@@ -73,8 +73,8 @@ Rules 1 to 10 hold with a drive too.
 - The first copy of a map to be saved is the useful one, and within a tick the lower id saves first.
   A later copy, or a dropped one, is a duplicate, with all its ticks.
 - Maps held by a computer that crashes and never restarts are lost in the tick of that crash, with
-  all their ticks. Crashes that overlap or touch count as one, so `1@27-90` with `1@80` loses them in
-  tick 27.
+  all their ticks. Crashes that overlap or touch count as one, so `1@27-90` with `1@80` loses them
+  in tick 27.
 - In the trace, a render that ends without reaching the drive is `holds map 3`, and the map is later
   saved, dropped or lost. Where one crash, report or visit to the drive ends several maps, their
   lines go in order of map number, any render in progress among them.
