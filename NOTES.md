@@ -1,7 +1,12 @@
 # Notes
 
 ## Open questions about the spec
-None.
+**May assignments make the shares uneven?** The ticket for `--assign` puts a member's assigned maps
+in its share, but SPEC.md says that shares differ by at most one, and the ticket doesn't lift that.
+Both can't hold when too many of the remaining maps are one member's, as with
+`--maps 4 --computers 2 --assign 1:0,1,2,3`. For now SPEC.md wins, in just those divisions: the
+excess goes to other members, so some assigned maps may be rendered at another desk while their own
+is up and in reach. If the desk matters more, SPEC.md and rule 3 have to change.
 
 ## Rules that must always hold
 1. No computer stops while any map lacks a saved result.
@@ -22,8 +27,10 @@ None.
     the sender among its members.
 11. With a drive, no map has a completion record or counts as finished until it's on the drive.
 12. No computer starts a map that it holds, or that its news says a peer holds.
+13. A computer starts no other map while its share has one that's assigned to it.
+14. Without `--assign`, every answer is what it was before there was such an option.
 
-Rules 1 to 10 hold with a drive too.
+Rules 1 to 10 hold with a drive too, and rules 1 to 12 with assignments.
 
 ## Other rules
 - A map takes 5 to 15 ticks, as the seed decides, and takes the same on every computer.
@@ -81,3 +88,16 @@ Rules 1 to 10 hold with a drive too.
 - The heading names the drive before the faults.
 - A drive beside a computer that isn't there is refused, and so is any split that never ends, even
   one that cuts nobody off. Both exit with 2.
+
+## Other rules, with assignments
+- A computer's order begins with its assigned maps, as written, across all its `--assign` options.
+  The rest follow as the strategy has them. Every computer knows the assignments from the start.
+- In the draft, each member passes over the maps that are assigned to another member, and one that
+  finds nothing misses its turn. A map whose computer isn't a member is like any other.
+- If that leaves shares that differ by more than one, the largest gives its last map to the end of
+  the smallest, until they don't. In a tie, the lower id gives or gets. So a member always keeps the
+  first of its assigned maps, and gives up as few as it can.
+- The heading has a line for each `--assign`, as written, after the drive and before the faults.
+- An assignment is refused, with exit code 2, if it isn't a computer, a colon and maps with commas
+  between them, if its computer or one of its maps isn't there, or if a map is assigned twice, even
+  to the same computer.
