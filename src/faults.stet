@@ -127,7 +127,7 @@ pub Split is FromText {
   }
 }
 
-fn read_number(text: Str) -> Size? { Size.of(try text.parse_digits(10)) }
+pub fn read_number(text: Str) -> Size? { Size.of(try text.parse_digits(10)) }
 
 fn read_span(text: Str) -> Span? {
   (first, rest) = text.cut('-')

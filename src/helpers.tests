@@ -1,3 +1,4 @@
+import ./assignments { Assignment }
 import ./faults { Crash, Faults, Span, Split }
 
 // Reads faults in the notation of the command line.
@@ -6,6 +7,10 @@ pub fn faults_of(crashes: [Str] = [], splits: [Str] = []) -> Faults {
     crashes: crashes.map(text => Crash.read(text) else panic("not a crash")),
     splits: splits.map(text => Split.read(text) else panic("not a split")),
   }
+}
+
+pub fn assignments_of(texts: [Str]) -> List<Assignment> {
+  texts.map(text => Assignment.read(text) else panic("not an assignment"))
 }
 
 pub type FewMaps = Int where 0 <= it <= 70
