@@ -4,7 +4,7 @@
 // if a render is complete, `record_saved` if what it holds has been saved, and then `tick`. Last,
 // it sends `report` to every other computer. For ticks that it skips, it calls `pass_time`.
 import bitset { BitSet }
-import ./division { divide }
+import ./division { divide, is_reserved }
 import ./ordering { ComputerId, MapId, Orders }
 
 part agreement
@@ -266,10 +266,11 @@ pub fn Computer.tick(edit self) -> Decision {
   }
 
   // It leaves alone a map that a peer is rendering. And peers never all wait for each other: while
-  // a map remains, a free computer leaves it only to a member with a lower id.
+  // a map remains, a free computer leaves it only to a member that it's assigned to, or to one with
+  // a lower id.
   claim if result is :start(pick) { @has_remaining(pick.map) }
   claim if result is :carry_on and @activity is :idle and @uptime > patience {
-    @remaining().is_empty() or @members()[0] < @id
+    @members()[0] < @id or every map in @remaining() { is_reserved(@orders, @members(), map) }
   }
 
   // It forgets just the peers that have been silent for too long.
@@ -298,7 +299,10 @@ pub fn Computer.tick(edit self) -> Decision {
 // for each map lets a fast computer relieve a slow one, and leaves no old plan to go stale.
 fn Computer.pick(self) -> Pick? {
   claim if result is some(pick) { @has_remaining(pick.map) }
-  claim if result is none { @remaining().is_empty() or @members()[0] < @id }
+  claim if result is none {
+    @members()[0] < @id or every map in @remaining() { is_reserved(@orders, @members(), map) }
+  }
+
   claim every seat, member in @members() {
     if member == @id {
       result?.map == divide(@orders, @members(), @remaining())[seat].first()

@@ -1,9 +1,11 @@
 // Returns one of three computers that share four maps, as it boots.
-fn booted(id: ComputerId) -> Computer { Computer.new(id, Frozen.of(Orders.new(:same, 4, 3, 1))) }
+fn booted(id: ComputerId, assigned: Map<MapId, ComputerId> = Map()) -> Computer {
+  Computer.new(id, Frozen.of(Orders.new(:same, 4, 3, 1, assigned)))
+}
 
 // The same, when it has listened for long enough to start work.
-fn ready(id: ComputerId) -> Computer {
-  var computer = booted(id)
+fn ready(id: ComputerId, assigned: Map<MapId, ComputerId> = Map()) -> Computer {
+  var computer = booted(id, assigned)
   for _ in 0..patience { expect computer.tick() == :carry_on }
   computer
 }
@@ -194,4 +196,16 @@ test "hearing that a peer holds a map ends no render or copy of it, and makes no
   expect computer.tick() is :start(Pick { map: 1, .. })
   expect computer.hear(news(1, [], held: [0, 1])) == []
   expect computer.unsaved() == [0, 1] and computer.finished.is_empty()
+}
+
+test "alone, it renders its assigned maps as written, and then treats a peer's like any other" {
+  var computer = ready(1, Map.of_pairs([(3, 1), (0, 2), (1, 1)]))
+  computer.render([3, 1, 0, 2])
+}
+
+test "it leaves the last map to the peer that it's assigned to, until the peer goes quiet" {
+  var computer = ready(0, Map.of_pairs([(3, 2)]))
+  computer.hear(news(2, [0, 1, 2]))
+  for _ in 0..patience { expect computer.tick() == :carry_on }
+  expect computer.tick() == :start(Pick { map: 3, share: 1, remaining: 1, members: 1 })
 }

@@ -16,6 +16,25 @@ pub fn assignments_of(texts: [Str]) -> List<Assignment> {
 pub type FewMaps = Int where 0 <= it <= 70
 pub type FewComputers = Int where 1 <= it <= 6
 
+// An assignment, in a form that fits a job and an office of any size.
+pub data Wish { computer: u8, maps: List<u8> }
+
+// Leaves out a map that's assigned already, since the command refuses that.
+pub fn assignments_from(wishes: [Wish], maps: Size, computers: Size) -> List<Assignment> {
+  if maps == 0 { return [] }
+  var assignments = List<Assignment>(), seen = Set<Size>()
+  for wish in wishes {
+    var assignment = Assignment { computer: wish.computer % computers, maps: [] }
+    for map in wish.maps {
+      if seen.add(map % maps) { assignment.maps.push(map % maps) }
+    }
+
+    if not assignment.maps.is_empty() { assignments.push(assignment) }
+  }
+
+  assignments
+}
+
 // A crash or a split, in a form that fits an office of any size.
 pub data Mishap { kind: MishapKind, from: u8, length: u8? }
 pub type MishapKind = crash(computer: u8) | split(side_bits: u8) | all_alone

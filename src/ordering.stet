@@ -13,8 +13,15 @@ pub type Strategy =
   | grid       // The maps fill a square, and each computer sweeps it in its own direction.
 
 // Every computer's order. They follow from the job's settings alone, so each computer knows the
-// others' orders without asking.
-pub type Orders { pub readonly maps: Size, pub readonly by_computer: List<List<MapId>> }
+// others' orders without asking. An order begins with the maps that `assigned` gives its computer,
+// in the order that they're listed there, and the rest follow as `by_computer` has them.
+pub type Orders {
+  pub readonly maps: Size,
+  pub readonly assigned: Map<MapId, ComputerId>,
+  pub readonly by_computer: List<List<MapId>>,
+}
+  claim every map, _ in @assigned { map < @maps }
+
   // No order leaves a map out, so a computer that's left alone can still finish the job.
   claim every order in @by_computer { lists_every_map(order, @maps) }
 
@@ -24,15 +31,23 @@ pub spec fn lists_every_map(order: [MapId], maps: Int) -> Bool {
     and every map in 0..maps { order.has(map) }
 }
 
-pub fn Orders.new(strategy: Strategy, maps: Size, computers: Size, seed: Int) -> Orders {
+pub fn Orders.new(
+  strategy: Strategy,
+  maps: Size,
+  computers: Size,
+  seed: Int,
+  assigned: Map<MapId, ComputerId> = Map(),
+) -> Orders {
+  require assigned.all((map, _) => map < maps)
   claim result.maps == maps and result.by_computer.size == computers
+  claim identical(result.assigned, assigned)
 
   var by_computer = List<List<MapId>>()
   for computer in 0..computers {
     by_computer.push(order_for(strategy, maps, computer, computers, seed))
   }
 
-  Orders { maps, by_computer }
+  Orders { maps, assigned, by_computer }
 }
 
 fn order_for(
