@@ -1,11 +1,14 @@
 // A slow, plain version of a whole run, written from the rules in README.md and NOTES.md. It takes
-// the computers' orders from the program, and shares no other code or constant with it. Keep it so,
-// or one slip would change both.
+// the strategies' orders from the program, and shares no other code or constant with it. Keep it
+// so, or one slip would change both.
 import random
 import ./computer { Activity, Pick }
 import ./faults { Span }
-import ./helpers { FewComputers, FewMaps, Mishap, faults_from, faults_of, healed }
-import ./network { Links }
+import ./helpers {
+  FewComputers, FewMaps, Mishap, Wish, assignments_from, assignments_of, faults_from, faults_of,
+  healed,
+}
+import ./network { Links, Percent }
 import ./office { Action, Event, Outcome, Scenario }
 import ./ordering { ComputerId, MapId, Orders, Strategy }
 import ./tally { Tally }
@@ -46,7 +49,7 @@ fn play(scenario: Scenario, strategy: Strategy) -> Model {
   var rng = random.stream(scenario.seed, -2)
   var model = Model {
     scenario,
-    orders: Orders.new(strategy, scenario.maps, scenario.computers, scenario.seed).by_computer,
+    orders: orders_of(scenario, strategy),
     durations: List.filled_by(scenario.maps, _ => rng.between(5, 15)),
     chance: random.stream(scenario.seed, -1),
     machines: List.filled(scenario.computers, Machine {
@@ -65,6 +68,18 @@ fn play(scenario: Scenario, strategy: Strategy) -> Model {
     if ids.all(id => model.is_done(id)) { return model }
     model.now += 1
   }
+}
+
+fn assigned_to(scenario: Scenario, id: ComputerId) -> List<MapId> {
+  scenario.assignments.filter(each => each.computer == id).flat_map(each => each.maps)
+}
+
+fn orders_of(scenario: Scenario, strategy: Strategy) -> List<List<MapId>> {
+  plain = Orders.new(strategy, scenario.maps, scenario.computers, scenario.seed).by_computer
+  List.filled_by(scenario.computers, id => {
+    first = assigned_to(scenario, id)
+    first + plain[id].filter(map => not first.has(map))
+  })
 }
 
 fn Model.is_during(self, span: Span) -> Bool {
@@ -199,7 +214,7 @@ fn Model.choose(edit self, id: ComputerId) {
 fn Model.draft(self, id: ComputerId) -> Pick? {
   machine = @machines[id]
   members = (machine.news.keys() + [id]).sorted()
-  var is_left = machine.records.map(is_finished => not is_finished), share = List<MapId>()
+  var is_left = machine.records.map(is_finished => not is_finished)
   for map, _ in machine.held { is_left[map] = false }
   for _, news in machine.news {
     if news.status().activity is :rendering(map) { is_left[map] = false }
@@ -207,13 +222,27 @@ fn Model.draft(self, id: ComputerId) -> Pick? {
   }
 
   remaining = is_left.count(each => each)
-  for turn in 0..remaining {
-    member = members[turn % members.size]
-    map = @orders[member].first_where(each => is_left[each]) else panic("an order lacks a map")
-    is_left[map] = false
-    if member == id { share.push(map) }
+  var shares = Map.of(members, member => (member, List<MapId>()))
+  while is_left.has(true) {
+    for member in members {
+      of_others =
+        members.filter(other => other != member).flat_map(other => assigned_to(@scenario, other))
+      map = @orders[member].first_where(each => is_left[each] and not of_others.has(each))
+        else continue
+      is_left[map] = false
+      shares[member].push(map)
+    }
   }
 
+  loop {
+    largest = members.sorted_by(member => (-shares[member].size, member))[0]
+    smallest = members.sorted_by(member => (shares[member].size, member))[0]
+    if shares[largest].size - shares[smallest].size <= 1 { break }
+    last = shares[largest].pop() else panic("the largest share is empty")
+    shares[smallest].push(last)
+  }
+
+  share = shares[id]
   Pick { map: try share.first(), share: share.size, remaining, members: members.size }
 }
 
@@ -340,4 +369,46 @@ test "a small job with a drive is the same as the model's, whenever a holder cra
   }
 
   expect_same_as_model(scenario, :shuffled)
+}
+
+test "any run with assignments is the same as the plain model's" (
+  strategy: Strategy,
+  maps: FewMaps,
+  computers: FewComputers,
+  wishes: List<Wish>,
+  drive: u8?,
+  mishaps: List<Mishap>,
+  loss: Percent,
+  delay: u8,
+  seed: Int,
+) {
+  scenario = Scenario {
+    maps,
+    computers,
+    faults: faults_from(if drive is none { mishaps } else { healed(mishaps) }, computers),
+    links: Links { max_delay: 1 + Int(delay) % 12, loss },
+    seed,
+    drive: drive.map(who => Size(who % computers)),
+    assignments: assignments_from(wishes, maps, computers),
+  }
+
+  expect_same_as_model(scenario, strategy)
+}
+
+// Computer 2 has a few maps or too many, and leaves and rejoins the members at each stage of them.
+test "a small job is the same as the model's, whenever a computer with assigned maps drops out" {
+  from = each(0..32)
+  scenario = Scenario {
+    maps: 7,
+    computers: 3,
+    faults: each(
+      faults_of(crashes: ["2@{from}"]),
+      faults_of(crashes: ["2@{from}-{from + 8}"]),
+      faults_of(splits: ["2@{from}-{from + 12}"]),
+    ),
+    seed: from,
+    assignments: assignments_of(each(["2:5,0"], ["2:6,1,0,3,2"], ["2:4,0", "1:1,6,5", "2:2"])),
+  }
+
+  expect_same_as_model(scenario, :opposite)
 }

@@ -2,6 +2,7 @@
 // stands for the physical world: it renders, saves, crashes and carries messages, and it makes no
 // decision for any computer.
 import bitset { BitSet }
+import ./assignments { Assignment, by_map }
 import ./computer { Activity, Computer, Pick }
 import ./faults { Faults }
 import ./network { Envelope, Links, Network, is_subset }
@@ -18,6 +19,7 @@ pub data Scenario {
   links: Links = Links {},
   seed: Int = 1,
   drive: ComputerId? = none,  // Who the shared drive sits beside, if there is one.
+  assignments: List<Assignment> = [],
 }
 
 // Returns about how long the job takes if nothing goes wrong, which is at least one tick.
@@ -141,7 +143,9 @@ fn Office.new(scenario: Scenario, strategy: Strategy) -> Office {
       == Orders.new(strategy, scenario.maps, scenario.computers, scenario.seed).by_computer
   }
 
-  orders = Frozen.of(Orders.new(strategy, scenario.maps, scenario.computers, scenario.seed))
+  assigned = by_map(scenario.assignments)
+  orders =
+    Frozen.of(Orders.new(strategy, scenario.maps, scenario.computers, scenario.seed, assigned))
   Office {
     maps: scenario.maps,
     faults: scenario.faults,

@@ -1,4 +1,6 @@
-import ./helpers { FewComputers, FewMaps, Mishap, faults_from, faults_of, healed }
+import ./helpers {
+  FewComputers, FewMaps, Mishap, Wish, assignments_from, faults_from, faults_of, healed,
+}
 
 fn outcomes(events: [Event], wanted: Outcome) -> Int {
   events.count(event => event.action is :ended(_, _, outcome) and outcome == wanted)
@@ -134,6 +136,7 @@ fn audit(scenario: Scenario, history: History) {
       :started(pick) => {
         expect not is_down and not stopped.has(computer) and not renders.has(computer)
         expect not known.has(pick.map) and not copies.has((computer, pick.map))
+        expect pick.remaining / pick.members <= pick.share <= pick.remaining.ceil_div(pick.members)
         renders[computer] = (pick.map, tick)
       }
       :held(map) => {
@@ -271,5 +274,53 @@ test "skipping the quiet ticks leaves each computer as playing them all would" {
     }
 
     expect skipping.desks == playing.desks
+  }
+}
+
+test "with assignments too, nobody stops early and every survivor sees the job through" (
+  strategy: Strategy,
+  maps: FewMaps,
+  computers: FewComputers,
+  wishes: List<Wish>,
+  drive: u8?,
+  mishaps: List<Mishap>,
+  links: Links,
+  seed: Int,
+) {
+  scenario = Scenario {
+    maps,
+    computers,
+    faults: faults_from(if drive is none { mishaps } else { healed(mishaps) }, computers),
+    links,
+    seed,
+    drive: drive.map(who => Size(who % computers)),
+    assignments: assignments_from(wishes, maps, computers),
+  }
+
+  check_run(scenario, strategy)
+}
+
+test "a healthy office renders each map once, and each computer begins with its assigned maps" (
+  strategy: Strategy,
+  maps: FewMaps,
+  computers: FewComputers,
+  wishes: List<Wish>,
+  seed: Int,
+) {
+  assignments = assignments_from(wishes, maps, computers)
+  scenario = Scenario { maps, computers, seed, assignments }
+  check_run(scenario, strategy)
+
+  var started = List.filled(computers, List<MapId>())
+  for event in run(scenario, strategy) {
+    if event.action is :started(pick) { started[event.computer].push(pick.map) }
+  }
+
+  expect started.sum(each => each.size) == maps
+  for id, own_starts in started {
+    own = assignments.filter(each => each.computer == id).flat_map(each => each.maps)
+    kept = own_starts.count(map => own.has(map))
+    expect own_starts[..kept] == own.filter(map => own_starts.has(map))
+    expect own.is_empty() or own_starts[0] == own[0]
   }
 }
