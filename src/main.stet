@@ -2,6 +2,7 @@
 import cli
 import io
 import system
+import ./assignments { Assignment, repeated_map }
 import ./chaos { Chaos }
 import ./faults { Crash, Faults, Split }
 import ./network { Delay, Links, Percent }
@@ -20,6 +21,7 @@ data Options {
   maps: Count = 300,  // how many maps to render
   computers: Computers = 8,  // how many computers share them
   drive: ComputerId?,  // finish a map only by saving it to a shared drive beside this computer
+  assignments: List<Text>,  // have a computer render these maps first, numbered from 0 (2:10,11,40)
   crashes: List<Crash>,  // take a computer down, for good (3@40) or for a while (3@40-90)
   splits: List<Split>,  // cut groups off from each other and the rest (0,1/2,3@10-200 or all@0-50)
   random_crashes: Count = 0,  // add this many crashes, chosen by the seed
@@ -35,6 +37,7 @@ Options is cli.Cli {
   maps as "--maps N",
   computers as "--computers N",
   drive as "--drive WHO",
+  assignments as "--assign WHO:MAPS",
   crashes as "--crash WHO@WHEN",
   splits as "--split GROUPS@WHEN",
   random_crashes as "--random-crashes N",
@@ -99,7 +102,38 @@ fn scenario_of(options: Options) -> Scenario {
     links: Links { max_delay: options.delay, loss: options.loss },
     seed: options.seed,
     drive: options.drive,
+    assignments: read_assignments(options),
   }
+}
+
+// These are read here and not by cli, whose message wouldn't show a map that's too large to read.
+fn read_assignments(options: Options) -> List<Assignment> {
+  var assignments = List<Assignment>()
+  for text in options.assignments {
+    assignment = Assignment.read(text) else fail cli.invalid(
+      "mapdesk",
+      "--assign must be a computer and maps of the job, like 2:10,11,40, and not {text}",
+    )
+
+    if assignment.computer >= options.computers {
+      refuse_computer(assignment.computer, options.computers)
+    }
+
+    if assignment.maps.first_where(map => map >= options.maps) is some(map) {
+      fail cli.invalid(
+        "mapdesk",
+        "there's no map {map}: the job has {options.maps}, numbered from 0",
+      )
+    }
+
+    assignments.push(assignment)
+  }
+
+  if repeated_map(assignments) is some(map) {
+    fail cli.invalid("mapdesk", "map {map} is assigned twice")
+  }
+
+  assignments
 }
 
 fn refuse_computer(unknown: ComputerId, computers: Computers) {

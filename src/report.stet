@@ -6,12 +6,13 @@ import ./tally { Tally }
 
 pub data Row { strategy: Strategy, tally: Tally }
 
-// Describes a scenario, with the drive and each fault written as the option that would repeat it.
+// Describes a scenario, with the options that would repeat its drive, assignments and faults.
 pub fn heading(scenario: Scenario) -> Text {
   var text = "{scenario.maps.with_noun("map", "maps")}, "
   text.add("{scenario.computers.with_noun("computer", "computers")}, seed {scenario.seed}, ")
   text.add("delay up to {scenario.links.max_delay}, loss {scenario.links.loss}%\n")
   if scenario.drive is some(beside) { text.add("  --drive {beside}\n") }
+  for assignment in scenario.assignments { text.add("  --assign {assignment}\n") }
   for crash in scenario.faults.crashes { text.add("  --crash {crash}\n") }
   for split in scenario.faults.splits { text.add("  --split {split}\n") }
   text
