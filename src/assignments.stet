@@ -6,6 +6,14 @@ pub data Assignment { computer: ComputerId, maps: List<MapId> }
 
 // Returns the computer that each map is assigned to, in the order that the maps were written.
 pub fn by_map(assignments: [Assignment]) -> Map<MapId, ComputerId> {
+  claim every map, computer in result {
+    any assignment in assignments { assignment.computer == computer and assignment.maps.has(map) }
+  }
+
+  claim every assignment in assignments {
+    every map in assignment.maps { result.has(map) }
+  }
+
   var assigned = Map<MapId, ComputerId>()
   for assignment in assignments {
     for map in assignment.maps { assigned[map] = assignment.computer }
@@ -16,12 +24,22 @@ pub fn by_map(assignments: [Assignment]) -> Map<MapId, ComputerId> {
 
 // Returns a map that's assigned twice, whether or not to the same computer.
 pub fn repeated_map(assignments: [Assignment]) -> MapId? {
+  claim (result is none) == has_no_repeats(assignments)
+
   var seen = Set<MapId>()
-  for map in assignments.flat_map(assignment => assignment.maps) {
+  maps = assignments.flat_map(assignment => assignment.maps)
+  for at, map in maps {
+    invariant maps[..at].all_distinct(each => each)
+    invariant every other: MapId { seen.has(other) == maps[..at].has(other) }
+
     if not seen.add(map) { return map }
   }
 
   none
+}
+
+pub spec fn has_no_repeats(assignments: [Assignment]) -> Bool {
+  assignments.flat_map(assignment => assignment.maps).all_distinct(map => map)
 }
 
 // The notation of the command line, as in 2:10,11,40.

@@ -4,7 +4,7 @@
 // if a render is complete, `record_saved` if what it holds has been saved, and then `tick`. Last,
 // it sends `report` to every other computer. For ticks that it skips, it calls `pass_time`.
 import bitset { BitSet }
-import ./division { divide, is_reserved }
+import ./division { divide, seat_for }
 import ./ordering { ComputerId, MapId, Orders }
 
 part agreement
@@ -270,7 +270,19 @@ pub fn Computer.tick(edit self) -> Decision {
   // a lower id.
   claim if result is :start(pick) { @has_remaining(pick.map) }
   claim if result is :carry_on and @activity is :idle and @uptime > patience {
-    @members()[0] < @id or every map in @remaining() { is_reserved(@orders, @members(), map) }
+    @members()[0] < @id
+      or every map in @remaining() { seat_for(@orders, @members(), map) is not none }
+  }
+
+  // While a remaining map is assigned to it, it starts no other, and doesn't wait for anybody.
+  claim every map in @remaining() {
+    if @orders.assigned.get(map) == @id {
+      match result {
+        :start(pick) => @orders.assigned.get(pick.map) == @id
+        :carry_on => @activity is not :idle or @uptime <= patience
+        :stop => true
+      }
+    }
   }
 
   // It forgets just the peers that have been silent for too long.
@@ -300,7 +312,14 @@ pub fn Computer.tick(edit self) -> Decision {
 fn Computer.pick(self) -> Pick? {
   claim if result is some(pick) { @has_remaining(pick.map) }
   claim if result is none {
-    @members()[0] < @id or every map in @remaining() { is_reserved(@orders, @members(), map) }
+    @members()[0] < @id
+      or every map in @remaining() { seat_for(@orders, @members(), map) is not none }
+  }
+
+  claim every map in @remaining() {
+    if @orders.assigned.get(map) == @id {
+      result is some(pick) and @orders.assigned.get(pick.map) == @id
+    }
   }
 
   claim every seat, member in @members() {

@@ -2,7 +2,7 @@
 import cli
 import io
 import system
-import ./assignments { Assignment, repeated_map }
+import ./assignments { Assignment, has_no_repeats, repeated_map }
 import ./chaos { Chaos }
 import ./faults { Crash, Faults, Split }
 import ./network { Delay, Links, Percent }
@@ -73,6 +73,9 @@ fn scenario_of(options: Options) -> Scenario {
       and result.faults.splits.size == options.splits.size + options.random_splits
   }
 
+  // It has the assignments that were written, which fit the job and name no map twice.
+  claim if succeeds { are_assignments_of(result.assignments, options) }
+
   horizon = office.healthy_ticks(options.maps, options.computers)
   chaos = Chaos { computers: options.computers, horizon, seed: options.seed }
   faults = Faults {
@@ -106,8 +109,20 @@ fn scenario_of(options: Options) -> Scenario {
   }
 }
 
+spec fn are_assignments_of(assignments: [Assignment], options: Options) -> Bool {
+  assignments.size == options.assignments.size
+    and has_no_repeats(assignments)
+    and every at, assignment in assignments {
+      Assignment.read(options.assignments[at]) == assignment
+        and assignment.computer < options.computers
+        and every map in assignment.maps { map < options.maps }
+    }
+}
+
 // These are read here and not by cli, whose message wouldn't show a map that's too large to read.
 fn read_assignments(options: Options) -> List<Assignment> {
+  claim if succeeds { are_assignments_of(result, options) }
+
   var assignments = List<Assignment>()
   for text in options.assignments {
     assignment = Assignment.read(text) else fail cli.invalid(

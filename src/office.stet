@@ -140,7 +140,8 @@ fn Office.new(scenario: Scenario, strategy: Strategy) -> Office {
   claim identical(result.network, Network.new(scenario.computers, scenario.links, scenario.seed))
   claim every desk in result.desks {
     desk.computer.orders.by_computer
-      == Orders.new(strategy, scenario.maps, scenario.computers, scenario.seed).by_computer
+        == Orders.new(strategy, scenario.maps, scenario.computers, scenario.seed).by_computer
+      and identical(desk.computer.orders.assigned, by_map(scenario.assignments))
   }
 
   assigned = by_map(scenario.assignments)
