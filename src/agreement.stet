@@ -45,7 +45,6 @@ pub fn peers_never_start_the_same_map(edit a: Computer, edit b: Computer) -> Pro
 
   // The prover can do without this half, but a reader needs both.
   prove b.members()[seat_b] == b.id and shares_of_b[seat_b].first() == second.map
-  prove b.members()[seat_b] == b.id and shares_of_b[seat_b].first() == second.map
   prove if a.id != b.id and has_same_view(a, b) { first.map != second.map } by {
     same_view_gives_same_lists(a, b)
 

@@ -29,7 +29,6 @@ pub fn repeated_map(assignments: [Assignment]) -> MapId? {
   var seen = Set<MapId>()
   maps = assignments.flat_map(assignment => assignment.maps)
   for at, map in maps {
-    invariant maps[..at].all_distinct(each => each)
     invariant every other: MapId { seen.has(other) == maps[..at].has(other) }
 
     if not seen.add(map) { return map }

@@ -71,11 +71,6 @@ proof fn dealt_once_is_disjoint(shares: [List<MapId>], maps: Size) {
 proof fn two_shares_deal_twice(shares: [List<MapId>], a: Int, b: Int, map: MapId) {
   require 0 <= b < a < shares.size
   claim if shares[a].has(map) and shares[b].has(map) { times_dealt(shares, map) >= 2 }
-
-  sum_without(shares, a, share => share.count(each => each == map))
-  sum_without(shares.without(a), b, share => share.count(each => each == map))
-  prove shares.without(a)[b] == shares[b]
-  prove times_dealt(shares.without(a).without(b), map) >= 0
 }
 
 proof fn only_assigned_maps_overflow(
