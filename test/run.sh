@@ -36,6 +36,13 @@ expect_rows ' 2000/2000 .* 39/40$'
 "$PROGRAM" --drive 0 --crash 0@0 --split 0@0-100000 > out
 expect_rows ' 300/300 .* 100000 +7/8$'
 
+# With every map assigned to one computer, the shares are evened out in nearly every division.
+every_map=$(awk 'BEGIN { for (map = 1999; map > 0; map--) printf "%d,", map; print 0 }')
+"$PROGRAM" --maps 2000 --computers 40 --assign "7:$every_map" > out
+expect_rows ' 2000/2000 +0 +0 +0\.0% +0 +[0-9]+ +40/40$'
+"$PROGRAM" $bad_day --drive 4 --assign "7:$every_map" > out
+expect_rows ' 2000/2000 .* 39/40$'
+
 # A report that can't be written is an error, and not a silent success.
 if [ -w /dev/full ]; then
   code=0
