@@ -68,12 +68,33 @@ maps survive a crash if the computer restarts. Peers leave a held map alone whil
 holder. A split that never ends is refused with `--drive`, since a computer might wait forever. A
 long wait is slow to simulate: see "How large a job can be".
 
+## Assigning maps
+`--assign WHO:MAPS` has some maps rendered early and at a particular desk. Maps are numbered from 0,
+and the option can be repeated, also for the same computer:
+
+    $ tmp/main --maps 6 --computers 2 --assign 1:4,0 --strategy same --trace
+    6 maps, 2 computers, seed 1, delay up to 1, loss 0%
+      --assign 1:4,0
+
+    same 5: computer 0 starts map 1 (its share is 3 of 6, with 2 members)
+    same 5: computer 1 starts map 4 (its share is 3 of 6, with 2 members)
+    same 14: computer 1 saves map 4
+    same 14: computer 1 starts map 0 (its share is 2 of 4, with 2 members)
+    ...
+
+WHO renders its maps first, in the order written, and its peers pass over them. There are two cases
+in which another computer may render one:
+- It doesn't hear from WHO, which may be down or cut off. The map is then like any other.
+- WHO has more assigned maps left than fit in an even share. Shares still differ by at most one, so
+  WHO's last maps go to the end of the others' shares.
+
 ## How it works
 In each tick, a computer broadcasts its completion records, the map that it's rendering and any that
 it holds. Its members are itself and the peers that it has heard lately. When it's free, it divides
 the remaining maps by a draft, in which the members take turns to pick the first that's left in
 their own orders, and it starts the first map of its share. Alone, that's just the next map in its
-own order.
+own order. With `--assign`, a member passes over the maps that are assigned to another, and misses
+its turn if that leaves it none. The shares are then evened out, if they need to be.
 
 With a delay above 1, reports can overtake each other. One that was sent before the news that a
 computer has of its sender is late: it gives its records and counts as hearing from the sender, but
@@ -135,7 +156,17 @@ every tick, and is told correctly what its peers were rendering and holding.
 - Peers with the same members and remaining maps divide them identically. Each starts only the first
   map of its own share, so two of them never start the same map. Peers whose news differs still can.
 - Once it has listened after booting, a free computer with work in its share starts it. While a map
-  remains, it waits only if it has a member with a lower id.
+  remains that isn't assigned to a member, it waits only if it has a member with a lower id.
+
+**Assigning**
+- While one of a computer's remaining maps is assigned to it, it starts no map that isn't, and it
+  doesn't wait once it's free and has listened. That it takes them in the order written is only
+  tested.
+- A remaining map that's assigned to a member goes into that member's share, unless there's no room:
+  that share has only maps that are assigned to its member, and so has every larger share.
+- A scenario has exactly the assignments that were read from the options, and every computer begins
+  the run with them. None names a computer or a map that isn't there, or a map twice. The notation,
+  and that every other assignment is accepted, are only tested.
 
 **Simulating and reporting**
 - The scenario has the maps, computers, drive, delay, loss and seed that the options give, with the
@@ -155,24 +186,26 @@ every tick, and is told correctly what its peers were rendering and holding.
 ## What's only tested
 Besides the parts named above:
 - Every survivor stops, so the job is finished if one computer stays alive. src/office.tests tries
-  this on generated crashes, splits, delays and losses, with and without a drive. It audits each
-  start, drop and stop against the records that were delivered, and compares each run with one that
-  plays every tick.
-- With no faults, no loss and a delay of 1, nothing is duplicated.
+  this on generated crashes, splits, delays and losses, with and without a drive and assignments. It
+  audits each start, drop and stop against the records that were delivered, and compares each run
+  with one that plays every tick.
+- With no faults, no loss and a delay of 1, nothing is duplicated, whatever is assigned.
 - With no splits, a drive changes nothing in a run.
 - A whole run has the same log as a slow, plain version of the rules, and the totals match that
-  version's own count of the effort, with and without a drive. It's in src/model.tests, and shares
-  only the orders.
+  version's own count of the effort, with and without a drive and assignments. It's in
+  src/model.tests, and shares only the strategies' orders.
 - The draft follows each member's order, and the orders are the ones described above. On the grid,
   every pair's overlap is checked after every map, for up to 1,000 maps and 60 computers.
+- Which maps move, and to whom, when shares are evened out, and that without `--assign` the answers
+  are what they were before it was added.
 - The network's delays and losses, the notation for faults, and the spread of random ones.
 - The printing, "overhead" and "done at", exit codes 2 and 3, and that a command always prints the
   same report.
 
 ## What's checked at run time
 Indexes and arithmetic that the compiler couldn't prove safe are checked as the program runs. So are
-two assumptions: that a computer is one of its own members, and that a quiet run which isn't over
-has a crash or a restart ahead of it.
+three assumptions: that a computer is one of its own members, that every assigned map is in the job,
+and that a quiet run which isn't over has a crash or a restart ahead of it.
 
 ## How large a job can be
 Hundreds of maps on a hundred computers take seconds at most. Nothing checks that a larger job fits
