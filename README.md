@@ -112,74 +112,73 @@ A computer's rules are in src/computer.stet, src/division.stet and src/ordering.
 src/office.stet and src/network.stet simulate the world around them.
 
 ## What's proved
-These hold for every input, of any call that returns. It isn't proved that a run ends. What a
-computer does in its turn is proved, but it's only tested that each one that's up gets a turn in
-every tick, and is told correctly what its peers were rendering and holding.
+These rules hold for every input, but it isn't proved that a run ends. They also rely on these parts
+of the simulation, which are only tested:
+- who is down or cut off in a given tick;
+- that each computer that's up gets a turn in every tick;
+- that its reports are sent, bear the true tick, and still say what it was rendering and holding
+  when they arrive.
+
+A computer's *news* of a peer is the newest report that it has from that peer. Its *members* and its
+*remaining maps* are defined under "Dividing".
 
 **Stopping**
-- In every run, whatever the faults, no computer stops until every map has really been saved.
+- Whatever the faults, no computer stops until every map has really been saved.
 - A free computer that knows that every map is saved does stop.
 
 **Starting**
-- A computer never starts a map that it knows is finished, and never forgets a record.
-- It knows what it was told. If a message is due and its receiver is up and not cut off from the
-  sender, the receiver gets its records, and starts none of those maps in that tick or later. A
-  computer that's down learns nothing. Who is down or cut off in a given tick is only tested, and
-  so is the sending of messages.
+- A computer never starts a map that it knows is finished, and never forgets a completion record.
+- If a report arrives while its receiver is up and not cut off from the sender, the receiver gets
+  its records, and starts none of those maps from that tick on. A computer that's down gets none.
 
 **The drive**
-- In every run, no map has a completion record or counts as finished until it has been saved by a
-  computer that was up, and not cut off from the drive, in that tick. Who is down or cut off in a
-  given tick is only tested.
+- No map has a completion record, or counts as finished, until it has been saved by a computer that
+  was up and could reach the drive in that tick.
 - A computer that reaches the drive in its turn saves all that it holds.
 - A computer never starts a map that it holds, or that its news says a peer holds.
-- A computer keeps a held map, even through a crash, until it saves it or gets its record. That the
-  map counts as lost if the computer never restarts is only tested.
-- No run with a drive has a split that never ends, or a WHO that isn't a computer.
+- A computer keeps a held map, even through a crash, until it saves it or gets its record.
+- A run with a drive is refused if a split never ends, or if the drive's computer doesn't exist.
 
 **Late reports**
 - While a computer has news of a peer, that's never replaced by something that the peer said
-  earlier, going by the tick that each report bears. That this is the office's true tick, also after
-  a restart, is only tested.
-- A report that isn't late becomes the news of its sender, however old it is. One that's late leaves
-  the computer believing what it did of the sender.
-- Late or not, a report that a computer hears gives it all its records, keeps the sender among its
-  members, and starts the wait for that sender again. That the simulation hands it each report
-  unaltered is only tested, apart from the records.
+  earlier. Any other report from the peer becomes the news, however old it is.
+- Late or not, a report gives the computer all its records, keeps the sender among its members, and
+  starts the count of that sender's silence again.
 
 **Dividing**
+- A computer's members are exactly itself and the peers that it has heard lately. It's only tested
+  that "lately" means 5 ticks, and that a computer listens for as long after booting.
+- Its remaining maps are exactly those that it has no record of and doesn't hold, less any that its
+  news says a peer is rendering or holding.
 - A division gives each remaining map to exactly one member, and shares differ by at most one.
-- A computer's members are exactly itself and the peers that it has heard lately. Its remaining maps
-  are exactly those that it has no record of and doesn't hold, and that none of those peers is
-  rendering or holding, by its news of them. That "lately" means 5 ticks is only tested.
-- All the computers in a run have the same orders, and every order has every map.
+- All the computers in a run know the same orders, and every order has every map. That a share
+  follows its member's order, and so the strategy, is only tested.
 - Peers with the same members and remaining maps divide them identically. Each starts only the first
-  map of its own share, so two of them never start the same map. Peers whose news differs still can.
-- Once it has listened after booting, a free computer with work in its share starts it. While a map
-  remains that isn't assigned to a member, it waits only if it has a member with a lower id.
+  map of its own share, so they never start the same map. Peers whose news differs still can.
+- A free computer that has listened after booting starts a map, unless its share is empty. If it has
+  the lowest id of its members, it waits only when nothing remains but maps assigned to the others.
 
 **Assigning**
-- While one of a computer's remaining maps is assigned to it, it starts no map that isn't, and it
+- While one of a computer's remaining maps is assigned to it, it starts only maps that are, and it
   doesn't wait once it's free and has listened. That it takes them in the order written is only
   tested.
-- A remaining map that's assigned to a member goes into that member's share, unless there's no room:
-  that share has only maps that are assigned to its member, and so has every larger share.
-- A scenario has exactly the assignments that were read from the options, and every computer begins
-  the run with them. None names a computer or a map that isn't there, or a map twice. The notation,
-  and that every other assignment is accepted, are only tested.
+- A remaining map that's assigned to a member goes into that member's share, unless even shares
+  leave no room for it. So another computer may still render it: see "Assigning maps".
+- Every computer begins the run with exactly the assignments that were read from the options. None
+  names a computer or a map that isn't there, or a map twice.
 
 **Simulating and reporting**
-- The scenario has the maps, computers, drive, delay, loss and seed that the options give, with the
-  faults that were written out and the right number of random ones. Reading the options is only
-  tested.
-- Every strategy is given that same scenario, with the same drive and faults, and the same time for
-  each map. That a render then takes that time, and that each row is run with the strategy that it
-  names, is only tested.
-- Skipping quiet ticks passes over no message, crash or restart. That news ages as it would have,
-  and that the run is otherwise the same, is only tested.
-- The counts of finished maps, duplicates and stopped computers agree with the run's log, and each
-  render's ticks go into the right one of useful, duplicated and lost. That the log has every
-  render, with its true length and outcome, is only tested.
+- The scenario has the maps, computers, drive, delay, loss, seed and faults that were read from the
+  options, and the right number of random faults. It's only tested that the options are read
+  correctly, and that valid ones are accepted.
+- Every strategy is given that same scenario, and the same time for each map. That a render then
+  takes that time, and that each row is run with the strategy that it names, is only tested.
+- Skipping quiet ticks passes over no message, crash or restart. That the run is otherwise the same
+  is only tested.
+- The counts of finished maps, duplicates and stopped computers agree with the run's log, which is
+  what `--trace` prints, and so do the totals of useful, duplicated and lost ticks. It's only tested
+  that the log has every render once, with its true length and outcome, including the held maps that
+  are lost with a computer that never restarts.
 - The exit code for a table is 0 if every row finished every map, and otherwise 1. That it's worked
   out from all the printed rows is only tested.
 
@@ -194,8 +193,8 @@ Besides the parts named above:
 - A whole run has the same log as a slow, plain version of the rules, and the totals match that
   version's own count of the effort, with and without a drive and assignments. It's in
   src/model.tests, and shares only the strategies' orders.
-- The draft follows each member's order, and the orders are the ones described above. On the grid,
-  every pair's overlap is checked after every map, for up to 1,000 maps and 60 computers.
+- The orders are the ones described above. On the grid, every pair's overlap is checked after every
+  map, for up to 1,000 maps and 60 computers.
 - Which maps move, and to whom, when shares are evened out, and that without `--assign` the answers
   are what they were before it was added.
 - The network's delays and losses, the notation for faults, and the spread of random ones.
