@@ -29,7 +29,9 @@ data Machine {
   worked: Int = 0,                // Ticks spent on the current render.
   held: Map<MapId, Int> = Map(),  // The ticks spent on each.
   news: Map<ComputerId, News> = Map(),
-  booted_at: Int? = 0,  // None while it's down.
+  booted_at: Int? = 0,       // None while it's down.
+  restarts: List<Int> = [],  // The tick of each.
+  last_render: Int = -1,     // The last tick in which a render had run its full time.
 }
 
 data Model {
@@ -152,6 +154,7 @@ fn Model.crash_or_restart(edit self, id: ComputerId) {
   } else if was_down and not @is_down(id) {
     @log(id, :restarted)
     @machines[id].booted_at = @now
+    @machines[id].restarts.push(@now)
   }
 }
 
@@ -174,6 +177,7 @@ fn Model.work(edit self, id: ComputerId) {
     @machines[id].held[map] = @machines[id].worked
     @machines[id].activity = :idle
     @machines[id].worked = 0
+    @machines[id].last_render = @now
     if not @reaches_drive(id) { @log(id, :held(map)) }
   }
 
@@ -193,10 +197,15 @@ fn Model.work(edit self, id: ComputerId) {
     @effort += 1
   }
 
-  if @machines[id].activity is not :stopped
-      or @machines[id].news.any((_, news) => news.status().activity is not :stopped) {
-    @send(id)
+  if @machines[id].has_something_to_say() { @send(id) }
+}
+
+fn Machine.has_something_to_say(self) -> Bool {
+  if @activity is :stopped {
+    return @news.any((_, news) => news.status().activity is not :stopped)
   }
+
+  @restarts.count(tick => tick > @last_render) < 2
 }
 
 fn Model.choose(edit self, id: ComputerId) {
@@ -411,4 +420,25 @@ test "a small job is the same as the model's, whenever a computer with assigned 
   }
 
   expect_same_as_model(scenario, :opposite)
+}
+
+// Computer 1 restarts three times. Its spells of being up are too short to start a render, or end
+// just before, on or after the tick in which one would finish, and its peers may stop meanwhile.
+test "a small job is the same as the model's, however often a computer restarts" {
+  first = each(0, 12, 30)
+  second = first + 1 + each(1..=21)
+  third = second + 2 + each(3, 13, 30)
+  scenario = Scenario {
+    maps: 5,
+    computers: 3,
+    faults: faults_of(
+      crashes: ["1@{first}-{first + 1}", "1@{second}-{second + 2}", "1@{third}-{third + 1}"],
+      splits: each([], ["1@0-45"]),
+    ),
+    links: Links { max_delay: 1 + second % 2 * 7 },
+    seed: second,
+    drive: each(none, 0),
+  }
+
+  expect_same_as_model(scenario, :shuffled)
 }

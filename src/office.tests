@@ -1,3 +1,4 @@
+import ./faults { Crash, Span }
 import ./helpers {
   FewComputers, FewMaps, Mishap, Wish, assignments_from, faults_from, faults_of, healed,
 }
@@ -323,4 +324,58 @@ test "a healthy office renders each map once, and each computer begins with its 
     expect own_starts[..kept] == own.filter(map => own_starts.has(map))
     expect own.is_empty() or own_starts[0] == own[0]
   }
+}
+
+// A computer listens for 5 ticks and a render takes at least 5, so in 10 it finishes nothing.
+type ShortSpell = Int where 1 <= it <= 10
+data Relapse { down: ShortSpell, up: ShortSpell }
+type Relapses = List<Relapse> where it.size > 0
+
+// Repeats the relapses from this tick until long after the others could have done the job.
+fn crash_loop(computer: ComputerId, first: Size, relapses: Relapses) -> List<Crash> {
+  var crashes = List<Crash>(), from = first
+  while from < 1500 {
+    Relapse { down, up } = relapses[crashes.size % relapses.size]
+    crashes.push(Crash { computer, span: Span { from, until: from + down } })
+    from += down + up
+  }
+
+  crashes + [Crash { computer, span: Span { from, until: none } }]
+}
+
+test "from its second crash, a computer that gets nothing done costs no more time than a dead one" (
+  strategy: Strategy,
+  maps: FewMaps,
+  computers: FewComputers,
+  who: u8,
+  first: u8,
+  relapses: Relapses,
+  wishes: List<Wish>,
+  links: Links,
+  seed: Int,
+) {
+  assignments = assignments_from(wishes, maps, computers)
+  scenario = Scenario { maps, computers, links, seed, assignments }
+  looping = crash_loop(who % computers, first, relapses)
+  dead = [looping[0], Crash { ..looping[1], span: Span { ..looping[1].span, until: none } }]
+  expect first_saves(Scenario { ..scenario, faults: Faults { crashes: looping } }, strategy)
+    == first_saves(Scenario { ..scenario, faults: Faults { crashes: dead } }, strategy)
+}
+
+fn first_saves(scenario: Scenario, strategy: Strategy) -> List<Event> {
+  run(scenario, strategy).filter(event => event.action is :ended(_, _, :saved))
+}
+
+// Only the silent computer is left to act, so nobody's reports keep the ticks from being skipped.
+test "a silent computer whose peers have stopped or died still sees the job through" {
+  crashes = ["1@0-100", "1@{each(101, 108)}-110", each("0@20", "0@90", "0@112-400", "0@0-1")]
+  scenario = Scenario {
+    maps: 3,
+    computers: 2,
+    faults: faults_of(crashes: crashes, splits: each([], ["1@0-300"])),
+    links: Links { max_delay: each(1, 200) },
+    drive: each(none, 0),
+  }
+
+  check_run(scenario, :same)
 }
