@@ -28,25 +28,31 @@ is up and in reach. If the desk matters more, SPEC.md and rule 3 have to change.
 11. With a drive, no map has a completion record or counts as finished until it's on the drive.
 12. No computer starts a map that it holds, or that its news says a peer holds.
 13. A computer starts no other map while its share has one that's assigned to it.
-14. Without `--assign`, every answer is what it was before there was such an option.
+14. A working computer that has restarted twice, with no render finished in between, sends nothing
+    until it finishes one or stops, so it can't keep the others waiting.
+15. Assignments and silence change no answer of a run that has neither.
 
-Rules 1 to 10 hold with a drive too, and rules 1 to 12 with assignments.
+They all hold with a drive and with assignments too.
 
 ## Other rules
 - A map takes 5 to 15 ticks, as the seed decides, and takes the same on every computer.
-- A peer that's silent for 5 ticks counts as unreachable. After it boots or restarts, a computer
+- A peer that's unheard for 5 ticks counts as unreachable. After it boots or restarts, a computer
   listens for 5 ticks before it starts a map.
 - A report is late if the receiver still has news of its sender from a report that was sent in a
   later tick. It doesn't change whether the sender is believed to be idle, rendering some map or
   stopped, or which maps it's believed to hold, but it starts the 5 ticks again. What's sent after a
   restart is newer than all that was sent before the crash.
-- A computer forgets its news of a peer after those 5 ticks of silence, or when it crashes itself.
+- A computer forgets its news of a peer after those 5 ticks, or when it crashes itself.
   The next report from that peer is then news, however old it is.
 - A crash loses the render in progress, but no completion records or held maps. A stopped computer
   stays stopped.
 - A saved result is permanent, even if the computer that saved it never comes back.
 - A stopped computer renders nothing more, but it still sends its records while it has news of a
   peer that's working.
+- A render that's lost or dropped in the very tick in which it would have finished isn't finished,
+  so it neither prevents nor ends a silence. Crashes that overlap or touch make one restart, and the
+  end of a crash that began in tick 0 is a restart.
+- Reports that were on their way when a computer went silent still arrive.
 - A map isn't in the remaining list while the computer holds it, or has news that a peer is
   rendering it or holds it. It comes back to the list if the peer goes quiet.
 - A busy peer is still dealt its share of the last maps, because a division must depend only on the
@@ -76,7 +82,9 @@ Rules 1 to 10 hold with a drive too, and rules 1 to 12 with assignments.
 - Whenever a computer reaches the drive, it saves all that it holds, even in the tick of a restart.
   That comes after it hears the tick's reports and finishes any render, and before it chooses a map
   or stops.
-- A computer that has nothing to start, but lacks a record, waits and keeps reporting.
+- A computer that has nothing to start, but lacks a record, waits, and keeps reporting unless it's
+  silent. No stopped peer answers a silent one, so if it holds all the maps that it has no record
+  of, it may have to wait for the drive.
 - The first copy of a map to be saved is the useful one, and within a tick the lower id saves first.
   A later copy, or a dropped one, is a duplicate, with all its ticks.
 - Maps held by a computer that crashes and never restarts are lost in the tick of that crash, with

@@ -35,9 +35,9 @@ from 50 to 300. More to try, and `--help` lists every option:
 | stopped | Computers that learned that the job was done |
 
 Expect "done at" to be later in a large office than an even spread of the work would give. A busy
-computer is still dealt its share of the last maps, and free ones wait for it. With 100 computers and
-no faults, the 300 maps are done at tick 75 to 85, depending on the strategy, where an even spread
-would be done at about 40.
+computer is still dealt its share of the last maps, and free ones wait for it. With 100 computers
+and no faults, the 300 maps are done at tick 75 to 85, depending on the strategy, where an even
+spread would be done at about 40.
 
 It exits with 0 if every strategy finished every map, 1 if all the computers died first, 2 for a bad
 option, 3 if the report couldn't be written, and 102 if it was refused more memory.
@@ -88,13 +88,28 @@ in which another computer may render one:
 - WHO has more assigned maps left than fit in an even share. Shares still differ by at most one, so
   WHO's last maps go to the end of the others' shares.
 
+## A computer that keeps crashing
+A computer that restarts, having finished no render since its previous restart, goes *silent*: it
+sends no reports until it finishes a render or stops. Its peers treat it like any that has gone
+quiet, and divide the maps without it, so it can't keep them waiting.
+- The boot in tick 0 isn't a restart, so a first restart changes nothing.
+- A render is finished when it runs its full time, whether the map is then saved or held. Dropping a
+  render, or saving a map held earlier, doesn't count.
+- A silent computer still hears reports, chooses maps and renders.
+- A stopped computer never goes silent.
+
+The price is that a silent computer's work may be duplicated. Its peers don't learn what it's
+rendering, holding or has saved. And peers that have stopped don't know to answer it, so it may
+render a map again after the job is done.
+
 ## How it works
 In each tick, a computer broadcasts its completion records, the map that it's rendering and any that
-it holds. Its members are itself and the peers that it has heard lately. When it's free, it divides
-the remaining maps by a draft, in which the members take turns to pick the first that's left in
-their own orders, and it starts the first map of its share. Alone, that's just the next map in its
-own order. With `--assign`, a member passes over the maps that are assigned to another, and misses
-its turn if that leaves it none. The shares are then evened out, if they need to be.
+it holds, unless it's silent. Its members are itself and the peers that it has heard lately. When
+it's free, it divides the remaining maps by a draft, in which the members take turns to pick the
+first that's left in their own orders, and it starts the first map of its share. Alone, that's just
+the next map in its own order. With `--assign`, a member passes over the maps that are assigned to
+another, and misses its turn if that leaves it none. The shares are then evened out, if they need to
+be.
 
 With a delay above 1, reports can overtake each other. One that was sent before the news that a
 computer has of its sender is late: it gives its records and counts as hearing from the sender, but
@@ -143,7 +158,13 @@ A computer's *news* of a peer is the newest report that it has from that peer. I
 - While a computer has news of a peer, that's never replaced by something that the peer said
   earlier. Any other report from the peer becomes the news, however old it is.
 - Late or not, a report gives the computer all its records, keeps the sender among its members, and
-  starts the count of that sender's silence again.
+  starts the wait for that sender again.
+
+**Going silent**
+- A working computer has no report to send exactly when it has restarted twice or more since it last
+  finished a render. It's only tested that the simulation tells it of each restart and each finished
+  render, and that its peers then go on as if it were dead.
+- However often it has restarted, a stopped computer answers while it has news of a working peer.
 
 **Dividing**
 - A computer's members are exactly itself and the peers that it has heard lately. It's only tested
@@ -173,7 +194,8 @@ A computer's *news* of a peer is the newest report that it has from that peer. I
   correctly, and that valid ones are accepted.
 - Every strategy is given that same scenario, and the same time for each map. That a render then
   takes that time, and that each row is run with the strategy that it names, is only tested.
-- Skipping quiet ticks passes over no message, crash or restart. That the run is otherwise the same
+- Skipping quiet ticks passes over no message, crash or restart, and a tick isn't quiet if a
+  computer is working, even in silence. That the run is otherwise the same
   is only tested.
 - The counts of finished maps, duplicates and stopped computers agree with the run's log, which is
   what `--trace` prints, and so do the totals of useful, duplicated and lost ticks. It's only tested
@@ -195,8 +217,8 @@ Besides the parts named above:
   src/model.tests, and shares only the strategies' orders.
 - The orders are the ones described above. On the grid, every pair's overlap is checked after every
   map, for up to 1,000 maps and 60 computers.
-- Which maps move, and to whom, when shares are evened out, and that without `--assign` the answers
-  are what they were before it was added.
+- Which maps move, and to whom, when shares are evened out, and that assignments and silence change
+  no answer of a run that has neither.
 - The network's delays and losses, the notation for faults, and the spread of random ones.
 - The printing, "overhead" and "done at", exit codes 2 and 3, and that a command always prints the
   same report.

@@ -3,6 +3,7 @@
 // In each tick, whatever drives it calls `hear` for each report that has arrived, `finish_render`
 // if a render is complete, `record_saved` if what it holds has been saved, and then `tick`. Last,
 // it sends `report` to every other computer. For ticks that it skips, it calls `pass_time`.
+// It calls `crash` when the computer goes down, and `restart` when it comes back.
 import bitset { BitSet }
 import ./division { divide, seat_for }
 import ./ordering { ComputerId, MapId, Orders }
@@ -42,6 +43,7 @@ pub type Computer {
   pub readonly activity: Activity = :idle,
   peers: List<Peer?>,  // The latest news of each computer, by id.
   uptime: Int = 0,
+  restarts: Int = 0,  // Since it last finished a render. The count is on disk.
 }
   claim @id < @peers.size and @peers.size == @orders.by_computer.size
 
@@ -126,7 +128,7 @@ pub fn Computer.hear(edit self, report: Frozen<Report>) -> ignorable List<MapId>
 
   // The report says nothing of what anybody else is doing.
   claim every id, peer in @peers { id == report.from or peer == (old @peers)[id] }
-  claim @uptime == old @uptime
+  claim @uptime == old @uptime and @restarts == old @restarts
 
   // It ends a render of a finished map, and nothing else. So a stopped computer stays stopped.
   claim @activity
@@ -188,8 +190,12 @@ pub fn Computer.finish_render(edit self, map: MapId) {
   // It frees the computer, and leaves its news of peers as it was.
   claim @activity is :idle and @peers == old @peers and @uptime == old @uptime
 
+  // Nothing else clears the count of restarts.
+  claim @restarts == 0
+
   @held.add(map)
   @activity = :idle
+  @restarts = 0
 }
 
 // Call this only after all that it holds is saved. Other computers will stop on the strength of it.
@@ -200,6 +206,7 @@ pub fn Computer.record_saved(edit self) {
 
   // It leaves any render in progress, and its news of peers, as they were.
   claim @activity == old @activity and @peers == old @peers and @uptime == old @uptime
+  claim @restarts == old @restarts
 
   @finished.add_all(@held)
   @held = BitSet.new()  // A cleared set would keep its size, and slow every report.
@@ -210,16 +217,24 @@ pub fn Computer.crash(edit self) {
   claim identical(@finished, old @finished) and identical(@held, old @held)
   claim every id: Int { @has_member(id) == (id == @id) }
   claim @uptime == 0 and @activity == if (old @activity) is :stopped { :stopped } else { :idle }
+  claim @restarts == old @restarts
 
   if @activity is :rendering(_) { @activity = :idle }
   for edit peer in @peers { peer = none }
   @uptime = 0
 }
 
+// The boot in tick 0 isn't a restart.
+pub fn Computer.restart(edit self) {
+  claim identical(self, Computer { ..old self, restarts: old @restarts + 1 })
+
+  @restarts += 1
+}
+
 // Forgets the peers that have been silent for too long once these ticks have passed.
 pub fn Computer.pass_time(edit self, ticks: Int) {
   claim identical(@finished, old @finished) and identical(@held, old @held)
-  claim @activity == old @activity and @uptime == old @uptime + ticks
+  claim @activity == old @activity and @uptime == old @uptime + ticks and @restarts == old @restarts
   claim every id, peer in old @peers {
     @peers[id]
       == if peer is some(news) and @uptime - news.heard_at <= patience { peer } else { none }
@@ -233,6 +248,7 @@ pub fn Computer.pass_time(edit self, ticks: Int) {
 
 pub fn Computer.tick(edit self) -> Decision {
   claim identical(@finished, old @finished) and identical(@held, old @held)
+  claim @restarts == old @restarts
   claim match result {
     :carry_on => @activity == old @activity
     :start(pick) => @activity == :rendering(pick.map) and not @finished.has(pick.map)
@@ -379,6 +395,7 @@ fn Computer.remaining(self) -> List<MapId> {
 }
 
 // Returns what to tell the others. A stopped computer speaks only while a peer still needs it.
+// One that keeps crashing goes silent, or its peers would wait for a share that it never renders.
 pub fn Computer.report(self, now: Int) -> Report? {
   claim if result is some(report) {
     report.from == @id
@@ -388,13 +405,22 @@ pub fn Computer.report(self, now: Int) -> Report? {
       and report.activity == @activity
   }
 
-  // It's silent only if it has stopped, and so has every peer that it has news of.
-  claim (result is none)
-    == (@activity is :stopped and every peer in @peers {
-      if peer is some(news) { news.latest.activity is :stopped }
-    })
+  // A working computer is silent just when it has restarted twice with no render finished since.
+  claim if @activity is not :stopped { (result is none) == (@restarts >= 2) }
 
-  is_needed = @peers.any(peer => peer is some(news) and news.latest.activity is not :stopped)
-  if @activity is :stopped and not is_needed { return none }
+  // However often it restarts, a stopped one answers unless every peer in its news has stopped.
+  claim if @activity is :stopped {
+    (result is none) == every peer in @peers {
+      if peer is some(news) { news.latest.activity is :stopped }
+    }
+  }
+
+  speaks = if @activity is :stopped {
+    @peers.any(peer => peer is some(news) and news.latest.activity is not :stopped)
+  } else {
+    @restarts < 2
+  }
+
+  if not speaks { return none }
   Report { from: @id, sent_at: now, finished: @finished, held: @held, activity: @activity }
 }

@@ -209,3 +209,41 @@ test "it leaves the last map to the peer that it's assigned to, until the peer g
   for _ in 0..patience { expect computer.tick() == :carry_on }
   expect computer.tick() == :start(Pick { map: 3, share: 1, remaining: 1, members: 1 })
 }
+
+fn Computer.crash_and_restart(edit self, times: Size) {
+  for _ in 0..times {
+    @crash()
+    @restart()
+  }
+
+  for _ in 0..patience { expect @tick() == :carry_on }
+}
+
+test "it's silent from its second restart until it finishes a render, and then counts afresh" {
+  var computer = ready(0)
+  for map in 0..2 {
+    computer.crash_and_restart(1)
+    expect computer.report(0) is not none
+    computer.crash_and_restart(each(1, 3))
+    expect computer.report(0) is none
+    expect computer.tick() is :start(_) and computer.report(0) is none
+    computer.finish_render(map)
+    expect computer.report(0) is not none
+  }
+}
+
+test "saving a held map or dropping a render doesn't end the silence, and stopping does" {
+  var computer = ready(0)
+  computer.render([0])
+  computer.crash_and_restart(2)
+  computer.record_saved()
+  expect computer.tick() is :start(Pick { map: 1, .. })
+  expect computer.hear(news(1, [1])) == [1] and computer.report(0) is none
+
+  computer.hear(news(1, [2, 3]))
+  expect computer.tick() == :stop and computer.report(0) is not none
+
+  computer.crash_and_restart(2)
+  computer.hear(news(2, []))
+  expect computer.report(0) is not none
+}

@@ -163,9 +163,14 @@ fn Office.is_over(self) -> Bool {
   })
 }
 
-// Plays one tick, and returns true if no computer had anything to say.
+// Plays one tick, and returns true if it was quiet: all that are up have stopped, and sent nothing.
 fn Office.step(edit self) -> Bool {
   claim @network.is_clear_before(@now + 1)
+
+  // Ticks are never skipped while a computer is working, even if it's silent.
+  claim if result {
+    every desk in @desks { desk.is_down or desk.computer.activity is :stopped }
+  }
 
   // No computer loses a record, and one that's down gains none.
   claim @keeps_records_of(old self)
@@ -211,6 +216,7 @@ fn Office.step(edit self) -> Bool {
     if @desks[id].is_down { continue }
     @finish_and_save(id)
     @decide(id)
+    if @desks[id].computer.activity is not :stopped { is_quiet = false }  // It may work in silence.
     report = @desks[id].computer.report(@now) else continue
     @network.broadcast(report, @faults, @now)
     is_quiet = false
@@ -273,8 +279,8 @@ fn Office.advance_clock(edit self, is_quiet: Bool) {
   @now = next
 }
 
-// When no computer has anything to say, news only grows old until a message arrives or a computer
-// goes down or comes back. Skipping to that tick makes an outage of any length quick to simulate.
+// After a quiet tick, news only grows old until a message arrives or a computer goes down or comes
+// back. Skipping to that tick makes an outage of any length quick to simulate.
 fn Office.next_disturbance(self) -> Int {
   proved require @network.is_clear_before(@now + 1)
   claim result > @now and @network.is_clear_before(result)
@@ -294,7 +300,11 @@ fn Office.apply_crashes(edit self, id: ComputerId) {
   if is_down == @desks[id].is_down { return }
   @desks[id].is_down = is_down
   @log(id, if is_down { :crashed } else { :restarted })
-  if not is_down { return }
+  if not is_down {
+    @desks[id].computer.restart()
+    return
+  }
+
   activity = @desks[id].computer.activity
   if not @desks[id].computer.held.is_empty() and @faults.never_restarts(id, @now) {
     @log_waste(id, @desks[id].computer.unsaved(), activity, :lost)
