@@ -1,0 +1,41 @@
+#!/bin/sh
+# Checks that a split costs about the same however it's written. It compares the processor's time
+# for two commands, which doesn't depend much on how fast or how busy the machine is.
+set -eu
+
+# Runs one strategy with these options, puts its row in `row`, and prints the milliseconds it took.
+cost() {
+  ("$PROGRAM" --strategy same "$@" > out; times > spent)
+  tail -n 1 out > row
+  awk -F '[ms ]' 'NR == 2 { printf "%d\n", 1000 * (60 * $1 + $2) }' spent
+}
+
+# Takes the options of a command, and makes it the one that later ones are compared with.
+compare_with() {
+  usual=$(cost "$@")
+  mv row usual_row
+}
+
+# Takes a description and options.
+expect_as_cheap() {
+  what=$1
+  shift
+  spent=$(cost "$@")
+  if [ "$spent" -gt $((2 * usual + 500)) ]; then
+    echo "$what took $spent ms, against $usual"
+    failed=1
+  fi
+}
+
+expect_as_cheap_and_the_same() {
+  expect_as_cheap "$@"
+  diff usual_row row
+}
+
+failed=0
+
+compare_with --computers 160 --split all@0
+expect_as_cheap_and_the_same 'a group for each computer' \
+  --computers 160 --split "$(seq -s/ 0 159)@0"
+
+exit $failed
