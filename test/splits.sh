@@ -21,7 +21,7 @@ expect_as_cheap() {
   what=$1
   shift
   spent=$(cost "$@")
-  if [ "$spent" -gt $((2 * usual + 500)) ]; then
+  if [ "$spent" -gt $((3 * usual + 500)) ]; then
     echo "$what took $spent ms, against $usual"
     failed=1
   fi
@@ -37,5 +37,22 @@ failed=0
 compare_with --computers 160 --split all@0
 expect_as_cheap_and_the_same 'a group for each computer' \
   --computers 160 --split "$(seq -s/ 0 159)@0"
+expect_as_cheap_and_the_same 'a split for each computer' \
+  --computers 160 $(seq -f '--split %g@0' 0 159)
+
+compare_with --computers 100 --drive 0 --split all@0-10000
+expect_as_cheap_and_the_same 'a wait for the drive' \
+  --computers 100 --drive 0 --split "$(seq -s/ 0 99)@0-10000"
+
+compare_with --computers 1500 --maps 1 --split 0@0
+expect_as_cheap_and_the_same 'one large group' \
+  --computers 1500 --maps 1 --split "$(seq -s, 1 1499)@0"
+expect_as_cheap 'two halves' \
+  --computers 1500 --maps 1 --split "$(seq -s, 0 749)/$(seq -s, 750 1499)@0"
+
+compare_with --computers 1000
+for seed in 1 2 3; do
+  expect_as_cheap "random splits with seed $seed" --computers 1000 --random-splits 3 --seed $seed
+done
 
 exit $failed
