@@ -124,12 +124,12 @@ doesn't change what the sender is believed to be doing or holding.
 | grid | Along parallel lines through a square of maps, each at its own slope, so that no pair overlaps much more than two random orders do on average. |
 
 A computer's rules are in src/computer.stet, src/division.stet and src/ordering.stet.
-src/office.stet and src/network.stet simulate the world around them.
+src/office.stet, src/network.stet and src/partition.stet simulate the world around them.
 
 ## What's proved
 These rules hold for every input, but it isn't proved that a run ends. They also rely on these parts
 of the simulation, which are only tested:
-- who is down or cut off in a given tick;
+- which ticks and computers a crash or a split covers;
 - that each computer that's up gets a turn in every tick;
 - that its reports are sent, bear the true tick, and still say what it was rendering and holding
   when they arrive.
@@ -194,6 +194,9 @@ A computer's *news* of a peer is the newest report that it has from that peer. I
   correctly, and that valid ones are accepted.
 - Every strategy is given that same scenario, and the same time for each map. That a render then
   takes that time, and that each row is run with the strategy that it names, is only tested.
+- Who can reach whom is worked out only when a split begins or ends, and in every tick it's exactly
+  what the splits say. That a split then costs about the same however it's written is only tested,
+  in test/splits.sh.
 - Skipping quiet ticks passes over no message, crash or restart, and a tick isn't quiet if a
   computer is working, even in silence. That the run is otherwise the same
   is only tested.

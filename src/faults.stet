@@ -15,15 +15,20 @@ pub type Sides =
 
 pub data Faults { crashes: List<Crash> = [], splits: List<Split> = [] }
 
-fn Span.has(self, tick: Int) -> Bool {
+pub fn Span.has(self, tick: Int) -> Bool {
   @from <= tick and (@until is none or @until is some(end) and tick < end)
 }
 
-fn Sides.separates(self, a: ComputerId, b: ComputerId) -> Bool {
+// Returns a number that just the computers on the same side have.
+pub fn Sides.side_of(self, computer: ComputerId) -> Int {
   match self {
-    :all_alone => a != b
-    :groups(groups) => groups.any(group => group.has(a) != group.has(b))
+    :all_alone => computer
+    :groups(groups) => groups.find_where(group => group.has(computer)) else groups.size
   }
+}
+
+pub fn Split.separates(self, a: ComputerId, b: ComputerId, tick: Int) -> Bool {
+  @span.has(tick) and @sides.side_of(a) != @sides.side_of(b)
 }
 
 pub fn Faults.is_down(self, computer: ComputerId, tick: Int) -> Bool {
@@ -51,9 +56,10 @@ pub fn Faults.never_restarts(self, computer: ComputerId, tick: Int) -> Bool {
   }
 }
 
-// Where splits overlap in time, any one of them is enough to keep two computers apart.
+// Where splits overlap in time, any one of them is enough to keep two computers apart. This
+// searches them as they were written, so it's for claims and tests, and a run asks its `Partition`.
 pub fn Faults.separates(self, a: ComputerId, b: ComputerId, tick: Int) -> Bool {
-  @splits.any(split => split.span.has(tick) and split.sides.separates(a, b))
+  @splits.any(split => split.separates(a, b, tick))
 }
 
 // Returns the first tick after this one in which a crash begins or ends.

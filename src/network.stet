@@ -3,8 +3,8 @@ import bitset { BitSet }
 import random
 import sorted { SortedMap }
 import ./computer { Report }
-import ./faults { Faults }
 import ./ordering { ComputerId }
+import ./partition { Partition, are_apart }
 import ./seeds
 
 pub type Delay = Int where 1 <= it <= 1 << 56  // Any Tick but 0.
@@ -49,8 +49,8 @@ pub fn Network.new(computers: Size, links: Links, seed: Int) -> Network {
 }
 
 // Sends a report to each other computer that isn't cut off from its sender.
-pub fn Network.broadcast(edit self, take report: Report, faults: Faults, now: Int) {
-  proved require report.sent_at == now
+pub fn Network.broadcast(edit self, take report: Report, partition: Partition, now: Int) {
+  proved require report.sent_at == now and partition.tick == now
   claim every maps: BitSet {
     if (old self).carries_only(maps) and is_subset((old report).finished, maps) {
       @carries_only(maps)
@@ -61,7 +61,7 @@ pub fn Network.broadcast(edit self, take report: Report, faults: Faults, now: In
 
   sent = Frozen.of(report)
   for to in 0..@computers {
-    if to == sent.from or faults.separates(sent.from, to, now) { continue }
+    if to == sent.from or partition.separates(sent.from, to) { continue }
     if @rng.below(100) < @links.loss { continue }
     arrival = now + 1 + @rng.below(@links.max_delay)
     @in_flight.get_or_insert(arrival, []).push(Envelope { to, report: sent })
@@ -70,7 +70,8 @@ pub fn Network.broadcast(edit self, take report: Report, faults: Faults, now: In
 
 // Removes and returns the messages that arrive in this tick. A split that began while one was on
 // its way still stops it.
-pub fn Network.deliver(edit self, faults: Faults, now: Int) -> List<Envelope> {
+pub fn Network.deliver(edit self, partition: Partition, now: Int) -> List<Envelope> {
+  proved require partition.tick == now
   claim every maps: BitSet {
     if (old self).carries_only(maps) {
       @carries_only(maps) and every envelope in result { is_subset(envelope.report.finished, maps) }
@@ -78,14 +79,14 @@ pub fn Network.deliver(edit self, faults: Faults, now: Int) -> List<Envelope> {
   }
 
   claim every envelope in (old self).due_at(now) {
-    faults.separates(envelope.report.from, envelope.to, now)
+    are_apart(partition.splits, envelope.report.from, envelope.to, now)
       or any arrived in result { identical(arrived, envelope) }
   }
 
   claim if (old self).is_clear_before(now) { @is_clear_before(now + 1) }
 
   var arriving = @in_flight.remove(now) else return []
-  arriving.retain(envelope => not faults.separates(envelope.report.from, envelope.to, now))
+  arriving.retain(envelope => not partition.separates(envelope.report.from, envelope.to))
   arriving
 }
 

@@ -3,7 +3,7 @@ import ./helpers { faults_of }
 
 // Has computer 0 broadcast at tick 10, and returns each (tick, receiver) that follows.
 fn deliveries(computers: Size, links: Links, splits: [Str] = []) -> List<(Int, ComputerId)> {
-  faults = faults_of(splits: splits)
+  var partition = Partition.new(faults_of(splits: splits).splits, computers)
   var network = Network.new(computers, links, 1), arrived = List<(Int, ComputerId)>()
   report = Report {
     from: 0,
@@ -13,9 +13,11 @@ fn deliveries(computers: Size, links: Links, splits: [Str] = []) -> List<(Int, C
     activity: :idle,
   }
 
-  network.broadcast(report, faults, 10)
+  partition.move_to(10)
+  network.broadcast(report, partition, 10)
   while network.next_arrival() is some(tick) {
-    for envelope in network.deliver(faults, tick) { arrived.push((tick, envelope.to)) }
+    partition.move_to(tick)
+    for envelope in network.deliver(partition, tick) { arrived.push((tick, envelope.to)) }
   }
 
   arrived

@@ -4,9 +4,10 @@
 import bitset { BitSet }
 import ./assignments { Assignment, by_map }
 import ./computer { Activity, Computer, Pick }
-import ./faults { Faults }
+import ./faults { Faults, Sides }
 import ./network { Envelope, Links, Network, is_subset }
 import ./ordering { ComputerId, MapId, Orders, Strategy }
+import ./partition { Partition }
 import ./seeds
 
 const min_render_ticks = 5
@@ -51,6 +52,7 @@ type Desk { computer: Computer, is_down: Bool = false, started_at: Int = 0 }
 type Office {
   maps: Size,
   faults: Faults,
+  partition: Partition,
   drive: ComputerId?,
   render_ticks: List<Int>,  // By map.
   desks: List<Desk>,
@@ -60,6 +62,7 @@ type Office {
   now: Int = 0,
 }
   claim every desk in @desks { desk.computer.orders.maps == @maps }
+  claim @partition.splits == @faults.splits
   claim every method {
     @faults == old @faults and @drive == old @drive and @render_ticks == old @render_ticks
   }
@@ -117,6 +120,9 @@ pub fn run(scenario: Scenario, strategy: Strategy) -> List<Event> {
   claim saves_only_in_reach(result, scenario.faults, scenario.drive)
   claim before Office.new(given, chosen) { identical(given, scenario) and chosen == strategy }
 
+  // However long the splits are to write, no tick searches through them.
+  claim never uses Sides.side_of except [Partition.new]
+
   var office = Office.new(scenario, strategy)
   loop {
     is_quiet = office.step()
@@ -150,6 +156,7 @@ fn Office.new(scenario: Scenario, strategy: Strategy) -> Office {
   Office {
     maps: scenario.maps,
     faults: scenario.faults,
+    partition: Partition.new(scenario.faults.splits, scenario.computers),
     drive: scenario.drive,
     render_ticks: render_ticks_of(scenario),
     desks: List.filled_by(scenario.computers, id => Desk { computer: Computer.new(id, orders) }),
@@ -185,13 +192,14 @@ fn Office.step(edit self) -> Bool {
   }
 
   spec before = self
+  @partition.move_to(@now)
   for id in 0..@desks.size {
     invariant every done in 0..id { @desks[done].is_down == @faults.is_down(done, @now) }
 
     @apply_crashes(id)
   }
 
-  arriving = @network.deliver(@faults, @now)
+  arriving = @network.deliver(@partition, @now)
   for at, envelope in arriving {
     invariant @knows_who_is_down() and @has_taken_in(arriving[..at])
 
@@ -218,7 +226,7 @@ fn Office.step(edit self) -> Bool {
     @decide(id)
     if @desks[id].computer.activity is not :stopped { is_quiet = false }  // It may work in silence.
     report = @desks[id].computer.report(@now) else continue
-    @network.broadcast(report, @faults, @now)
+    @network.broadcast(report, @partition, @now)
     is_quiet = false
   }
 
@@ -327,7 +335,7 @@ fn Office.receive(edit self, envelope: Envelope) {
 
 // Finishes a render whose time is up, and then saves all that the computer holds, if it can.
 fn Office.finish_and_save(edit self, id: ComputerId) {
-  proved require not @faults.is_down(id, @now)
+  proved require not @faults.is_down(id, @now) and @partition.tick == @now
 
   // A computer that reaches the drive is left holding nothing.
   claim if is_in_reach(@faults, @drive, id, @now) {
@@ -351,7 +359,7 @@ fn Office.finish_and_save(edit self, id: ComputerId) {
 // With no shared drive, a computer that's up can always save.
 fn Office.can_save(self, id: ComputerId) -> Bool {
   beside = @drive else return true
-  not @faults.separates(id, beside, @now)
+  not @partition.separates(id, beside)
 }
 
 fn Office.save_held(edit self, id: ComputerId) {

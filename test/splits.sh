@@ -3,11 +3,13 @@
 # for two commands, which doesn't depend much on how fast or how busy the machine is.
 set -eu
 
-# Runs one strategy with these options, puts its row in `row`, and prints the milliseconds it took.
+# Runs one strategy with these options, and puts its row in `row`. Prints the microseconds that it
+# took for each tick of the job, since a split may make the job itself longer.
 cost() {
   ("$PROGRAM" --strategy same "$@" > out; times > spent)
   tail -n 1 out > row
-  awk -F '[ms ]' 'NR == 2 { printf "%d\n", 1000 * (60 * $1 + $2) }' spent
+  awk -F '[ms ]' -v ticks="$(awk '{ print $7 }' row)" \
+    'NR == 2 { printf "%d\n", 1000000 * (60 * $1 + $2) / ticks }' spent
 }
 
 # Takes the options of a command, and makes it the one that later ones are compared with.
@@ -21,8 +23,8 @@ expect_as_cheap() {
   what=$1
   shift
   spent=$(cost "$@")
-  if [ "$spent" -gt $((3 * usual + 500)) ]; then
-    echo "$what took $spent ms, against $usual"
+  if [ "$spent" -gt $((3 * usual)) ]; then
+    echo "$what took $spent us a tick, against $usual"
     failed=1
   fi
 }
