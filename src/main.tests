@@ -1,5 +1,6 @@
 // These tests run the real main on a simulated machine.
 import server/scenarios { CommandResult, run_command }
+import ./faults { Span }
 
 fn with_tool(scene: fn()) { scenarios.run(main, autostart: false, scene) }
 
@@ -1002,5 +1003,24 @@ test "a silent computer still hears its peers, and reports again when it stops" 
 
           """,
       }
+  })
+}
+
+// Returns the different values, in order.
+fn spread(values: [Int]) -> List<Int> { Set.of(values).keys().sorted() }
+
+fn expect_to_fill(spans: [Span], healthy_ticks: Size) {
+  lengths = spans.filter_map(span => span.until.map(end => end - span.from))
+  expect spread(spans.map(span => Int(span.from))) == List.filled_by(healthy_ticks, tick => tick)
+  expect spread(lengths) == List.filled_by(healthy_ticks, tick => tick + 1)
+}
+
+// Without faults, `same` is done at tick 83.
+test "random crashes reach the last maps of a large office" with scenarios {
+  with_tool(() => {
+    result = run_command("--computers 100 --random-crashes 2000 --strategy grid")
+    crashes =
+      result.stdout.lines().filter_map(line => Crash.read(try line.strip_prefix("  --crash ")))
+    expect_to_fill(crashes.map(crash => crash.span), 83)
   })
 }
