@@ -1,6 +1,6 @@
 // These tests run the real main on a simulated machine.
 import server/scenarios { CommandResult, run_command }
-import ./faults { Span }
+import ./faults { Span, read_number }
 
 fn with_tool(scene: fn()) { scenarios.run(main, autostart: false, scene) }
 
@@ -1022,5 +1022,58 @@ test "random crashes reach the last maps of a large office" with scenarios {
     crashes =
       result.stdout.lines().filter_map(line => Crash.read(try line.strip_prefix("  --crash ")))
     expect_to_fill(crashes.map(crash => crash.span), 83)
+  })
+}
+
+type TinyJob = u32 where it <= 8
+type SmallOffice = Int where 1 <= it <= 12
+
+// A run is over within 125 ticks, so this many faults all but surely show every start and length.
+fn with_many_random_faults(maps: TinyJob, computers: SmallOffice, seed: Int) -> Options {
+  Options {
+    maps,
+    computers,
+    drive: none,
+    assignments: [],
+    crashes: [],
+    splits: [],
+    random_crashes: 6000,
+    random_splits: 3000,
+    strategies: [],
+    seed,
+    trace: false,
+  }
+}
+
+test "random faults begin in any tick of a healthy run, and last up to as long" (
+  maps: TinyJob,
+  computers: SmallOffice,
+  seed: Int,
+) with scenarios {
+  drawn = scenario_of(with_many_random_faults(maps, computers, seed)).faults
+  with_tool(() => {
+    healthy = run_command("--maps {maps} --computers {computers} --seed {seed} --strategy same")
+    done_at = read_number(row_of(healthy, "same")[6]) else panic("it's never done")
+    expect_to_fill(drawn.crashes.map(crash => crash.span), if maps == 0 { 1 } else { done_at })
+    expect_to_fill(drawn.splits.map(split => split.span), if maps == 0 { 1 } else { done_at })
+  })
+}
+
+test "the strategies and the other options don't change the random faults" with scenarios {
+  job = "--maps 20 --computers 4 --seed 3 --random-crashes 3 --random-splits 2"
+  other = each(
+    "--strategy {each(Strategy.all).name}",
+    "--delay 9",
+    "--loss 90",
+    "--drive 1 --split 1@0-300",
+    "--crash 0@0",
+    "--assign 3:19,0,7",
+  )
+  with_tool(() => {
+    plain =
+      run_command(job).stdout.lines().filter(line => line.starts_with("  --")).map(line => "{line}")
+    expect plain.size == 5
+    result = run_command("{job} {other}")
+    expect plain.all(line => result.stdout.contains("{line}\n"))
   })
 }
