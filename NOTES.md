@@ -18,8 +18,8 @@ is up and in reach. If the desk matters more, SPEC.md and rule 3 have to change.
 4. If even one computer stays alive, every map gets finished, and every survivor stops.
 5. With no crashes and a perfect network, no effort is duplicated.
 6. The report is true: each tick of rendering is counted once, as useful, duplicated or lost.
-7. The comparison is fair: every strategy meets the same maps, crashes and splits, and the same
-   command always prints the same report.
+7. The comparison is fair: every strategy meets the same maps, crashes and splits, whichever of
+   them are asked for, and the same command always prints the same report.
 8. Skipping quiet ticks gives the same run as playing every one.
 9. While a computer has news of a peer, that news is never replaced by something that the peer said
    earlier.
@@ -30,7 +30,8 @@ is up and in reach. If the desk matters more, SPEC.md and rule 3 have to change.
 13. A computer starts no other map while its share has one that's assigned to it.
 14. A working computer that has restarted twice, with no render finished in between, sends nothing
     until it finishes one or stops, so it can't keep the others waiting.
-15. Assignments and silence change no answer of a run that has neither.
+15. Assignments and silence change no answer of a run that has neither, and only a command with
+    random faults pays for the healthy run that they're spread over.
 
 They all hold with a drive and with assignments too.
 
@@ -67,9 +68,8 @@ They all hold with a drive and with assignments too.
 - The computers that a split doesn't name form one more group. Splits that overlap all apply.
 - A message is lost if a split separates its ends when it's sent or when it arrives, or if its
   receiver is down then.
-- A random fault begins within about the time that a healthy run takes, and lasts up to as long.
-  About half of the random crashes are for good, so they may leave no survivor. One may also hit a
-  computer that's down already, and change nothing.
+- About half of the random crashes are for good, so they may leave no survivor. One may also hit a
+  computer that's down already, and change nothing. Every random split ends.
 - A run ends when every computer has stopped or is down for good.
 - Counts of maps, computers and random faults must fit in 32 bits, and ticks go up to 2^56. There
   are no further limits on size.

@@ -39,6 +39,11 @@ computer is still dealt its share of the last maps, and free ones wait for it. W
 and no faults, the 300 maps are done at tick 75 to 85, depending on the strategy, where an even
 spread would be done at about 40.
 
+Random faults are spread over a healthy run. Let H be the "done at" of `same` with the given maps,
+computers and seed and no other option, or 1 if there are no maps. A random crash or split begins in
+any tick from 0 to H−1, and one that ends lasts from 1 to H ticks, all equally likely. Finding H
+costs one more run.
+
 It exits with 0 if every strategy finished every map, 1 if all the computers died first, 2 for a bad
 option, 3 if the report couldn't be written, and 102 if it was refused more memory.
 
@@ -192,6 +197,7 @@ A computer's *news* of a peer is the newest report that it has from that peer. I
 - The scenario has the maps, computers, drive, delay, loss, seed and faults that were read from the
   options, and the right number of random faults. It's only tested that the options are read
   correctly, and that valid ones are accepted.
+- The faults don't depend on which strategies are asked for.
 - Every strategy is given that same scenario, and the same time for each map. That a render then
   takes that time, and that each row is run with the strategy that it names, is only tested.
 - Who can reach whom is worked out only when a split begins or ends, and in every tick it's exactly

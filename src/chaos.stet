@@ -1,11 +1,21 @@
 // Makes up crashes and splits from the seed, for a user who doesn't want to write them out.
 import random
 import ./faults { Crash, Span, Split, Tick }
+import ./office { Scenario }
 import ./ordering { ComputerId }
 import ./seeds
+import ./tally { Tally }
 
 // Each fault begins within `horizon` ticks of the start, and lasts for up to as many.
 pub data Chaos { computers: Size, horizon: Tick, seed: Int } where computers >= 1 and horizon >= 1
+
+// Returns the "done at" of `same` when nothing goes wrong, or 1 if there are no maps. It takes a
+// whole run, since no formula gives how long free computers wait for busy ones.
+pub fn healthy_ticks(maps: Size, computers: Size, seed: Int) -> Int {
+  if maps == 0 { return 1 }
+  Tally.of(office.run(Scenario { maps, computers, seed }, :same)).last_save
+    else panic("a healthy office saves its maps")
+}
 
 // About half of the crashes are for good.
 pub fn Chaos.crashes(self, count: Size) -> List<Crash> {
@@ -38,6 +48,12 @@ fn Chaos.groups(self, edit rng: random.Rng) -> List<List<ComputerId>> {
   }
 
   groups.map(group => group.sorted()).sorted()
+}
+
+test healthy_ticks {
+  0, 8, 1     => 1
+  1, 8, 1     => 14
+  300, 100, 1 => 83
 }
 
 type FewComputers = Int where 1 <= it <= 9

@@ -3,7 +3,7 @@ import cli
 import io
 import system
 import ./assignments { Assignment, has_no_repeats, repeated_map }
-import ./chaos { Chaos }
+import ./chaos { Chaos, healthy_ticks }
 import ./faults { Crash, Faults, Split }
 import ./network { Delay, Links, Percent }
 import ./office { Scenario }
@@ -76,13 +76,12 @@ fn scenario_of(options: Options) -> Scenario {
   // It has the assignments that were written, which fit the job and name no map twice.
   claim if succeeds { are_assignments_of(result.assignments, options) }
 
-  horizon = office.healthy_ticks(options.maps, options.computers)
-  chaos = Chaos { computers: options.computers, horizon, seed: options.seed }
-  faults = Faults {
-    crashes: options.crashes + chaos.crashes(options.random_crashes),
-    splits: options.splits + chaos.splits(options.random_splits),
+  // Only a command that's accepted, and has random faults, pays for the healthy run.
+  claim if fails or options.random_crashes == 0 and options.random_splits == 0 {
+    healthy_ticks never called
   }
 
+  var faults = Faults { crashes: options.crashes, splits: options.splits }
   if faults.unknown_computer(options.computers) is some(unknown) {
     refuse_computer(unknown, options.computers)
   }
@@ -98,6 +97,14 @@ fn scenario_of(options: Options) -> Scenario {
     }
   }
 
+  assignments = read_assignments(options)
+  if options.random_crashes > 0 or options.random_splits > 0 {
+    horizon = healthy_ticks(options.maps, options.computers, options.seed)
+    chaos = Chaos { computers: options.computers, horizon, seed: options.seed }
+    faults.crashes += chaos.crashes(options.random_crashes)
+    faults.splits += chaos.splits(options.random_splits)
+  }
+
   Scenario {
     maps: options.maps,
     computers: options.computers,
@@ -105,7 +112,15 @@ fn scenario_of(options: Options) -> Scenario {
     links: Links { max_delay: options.delay, loss: options.loss },
     seed: options.seed,
     drive: options.drive,
-    assignments: read_assignments(options),
+    assignments,
+  }
+}
+
+// All strategies meet the same random faults, whichever of them are asked for.
+pub proof fn strategies_change_no_fault(options: Options, strategies: List<Strategy>) {
+  claim if scenario_of(options) returns a
+      and scenario_of(Options { ..options, strategies }) returns b {
+    a.faults == b.faults
   }
 }
 
@@ -166,8 +181,12 @@ fn main() -> u8 {
   // The comparison is fair: every strategy is given the one scenario that the options describe.
   claim scenario_of.calls.size <= 1
   claim before office.run(given, _) {
-    any scenario_of(_) returned asked { identical(given, asked) }
+    scenario_of never called or any scenario_of(_) returned asked { identical(given, asked) }
   }
+
+  // A call isn't seen until it ends, so that lets off the healthy run inside it, and no other.
+  claim before scenario_of(_) { office.run never called }
+  claim office.run never called or scenario_of called
 
   options = cli.read<Options>("mapdesk") catch e { return cli.report(e) }
   scenario = scenario_of(options) catch e { return cli.report(e) }

@@ -230,16 +230,16 @@ test "the whole report, when the seed decides the faults, the delays and the los
     expect run_command("--maps 40 --computers 4 {chance}") == CommandResult {
       stdout: """
         40 maps, 4 computers, seed 5, delay up to 3, loss 20%
-          --crash 3@89
-          --crash 3@12-54
-          --split 0/1/2/3@37-41
+          --crash 3@107
+          --crash 3@14-64
+          --split 0/1/2/3@45-50
 
         strategy   finished  duplicates  duplicated ticks  overhead  lost ticks  done at  stopped
-        same          40/40           1                 3      0.7%          11      149      3/4
-        opposite      40/40           1                 3      0.7%          15      145      3/4
-        staggered     40/40           0                 0      0.0%          14      139      3/4
-        shuffled      40/40           0                 0      0.0%          17      154      3/4
-        grid          40/40           1                10      2.4%           2      137      3/4
+        same          40/40           0                 0      0.0%          10      141      3/4
+        opposite      40/40           1                 4      1.0%          19      137      3/4
+        staggered     40/40           1                 5      1.2%          17      142      3/4
+        shuffled      40/40           0                 0      0.0%           4      133      3/4
+        grid          40/40           0                 0      0.0%          12      140      3/4
 
         """,
     }

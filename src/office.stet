@@ -23,13 +23,6 @@ pub data Scenario {
   assignments: List<Assignment> = [],
 }
 
-// Returns about how long the job takes if nothing goes wrong, which is at least one tick.
-pub fn healthy_ticks(maps: Size, computers: Size) -> Int {
-  require computers >= 1
-
-  1 + maps.ceil_div(computers) * (min_render_ticks + max_render_ticks) / 2
-}
-
 // What becomes of a render, whether or not its map was held for a while.
 pub type Outcome =
   | saved        // It's the map's first saved result.

@@ -71,14 +71,6 @@ test "a large healthy office duplicates nothing, even with more computers than m
   expect outcomes(events, :saved) == scenario.maps and stops(events).size == scenario.computers
 }
 
-// A map takes 10 ticks on average, and a last round with too few maps takes as long as a full one.
-test healthy_ticks {
-  0, 8   => 1
-  1, 8   => 11
-  8, 8   => 11
-  300, 8 => 381
-}
-
 // The completion records in a message that reached a computer.
 data Delivery { tick: Int, to: ComputerId, records: List<MapId> }
 data History { events: List<Event>, deliveries: List<Delivery> }
