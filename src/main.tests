@@ -1077,3 +1077,12 @@ test "the strategies and the other options don't change the random faults" with 
     expect plain.all(line => result.stdout.contains("{line}\n"))
   })
 }
+
+test "a map with a huge number is shown, even at the end of a long assignment" with scenarios {
+  maps = List.filled_by(300, map => "{map}").join(",")
+  with_tool(() => {
+    result = run_command("--assign 2:{maps},99999999999999999999")
+    expect result.exit_code == 2 and result.stdout == ""
+    expect result.stderr.contains("99999999999999999999")
+  })
+}
