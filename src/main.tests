@@ -1086,3 +1086,15 @@ test "a map with a huge number is shown, even at the end of a long assignment" w
     expect result.stderr.contains("99999999999999999999")
   })
 }
+
+// Of these lists, the longest is far past the 1,000 bytes at which a message may cut its text off.
+test "a refusal shows the bad map, whatever is wrong with it and wherever it comes" with scenarios {
+  bad = each("77777", "99999999999999999999", "9".repeat(1200), "-1", "4x")
+  size = each(0, 270, 275, 276, 277, 278, 3000)
+  var words = List.filled_by(size, map => "{map}")
+  words.insert(each(0, size / 2, size), bad)
+  with_tool(() => {
+    result = run_command("--maps 3000 --assign 2:{words.join(",")}")
+    expect result.exit_code == 2 and result.stdout == "" and result.stderr.contains(bad)
+  })
+}
