@@ -108,4 +108,4 @@ They all hold with a drive and with assignments too.
 - The heading has a line for each `--assign`, as written, after the drive and before the faults.
 - An assignment is refused, with exit code 2, if it isn't a computer, a colon and maps with commas
   between them, if its computer or one of its maps isn't there, or if a map is assigned twice, even
-  to the same computer.
+  to the same computer. One that can't be read is shown in full, however long it is.

@@ -140,11 +140,7 @@ fn read_assignments(options: Options) -> List<Assignment> {
 
   var assignments = List<Assignment>()
   for text in options.assignments {
-    assignment = Assignment.read(text) else fail cli.invalid(
-      "mapdesk",
-      "--assign must be a computer and maps of the job, like 2:10,11,40, and not {text}",
-    )
-
+    assignment = Assignment.read(text) else fail unreadable_assignment(text)
     if assignment.computer >= options.computers {
       refuse_computer(assignment.computer, options.computers)
     }
@@ -164,6 +160,13 @@ fn read_assignments(options: Options) -> List<Assignment> {
   }
 
   assignments
+}
+
+// A message cuts off quoted text at 1,000 bytes, which could hide the bad map.
+fn unreadable_assignment(text: Str) -> cli.Error {
+  misfit: LogLine = "--assign must be a computer and maps of the job, like 2:10,11,40, and not"
+  if text.size <= 1000 { return cli.invalid("mapdesk", "{misfit} {text}") }
+  cli.invalid("mapdesk", "{misfit} {system.unquoted_line(text)}")
 }
 
 fn refuse_computer(unknown: ComputerId, computers: Computers) {
