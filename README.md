@@ -238,13 +238,19 @@ three assumptions: that a computer is one of its own members, that every assigne
 and that a quiet run which isn't over has a crash or a restart ahead of it.
 
 ## How large a job can be
-Hundreds of maps on a hundred computers take seconds at most. Nothing checks that a larger job fits
-in memory, or will end soon:
+Nothing checks that a job fits in memory, or will end soon. These times are for all five strategies,
+on one machine:
+- With no faults and the usual delay, 900 maps on 100 computers take about a second.
 - Time grows with the square of the maps. 10,000 take about 5 seconds, and 20,000 about 20.
-- Time and memory grow with the square of the computers. 2,000 take about 140 MB.
-- Old reports make stopped computers answer, so a huge delay is costly during a long outage.
-  `--computers 20 --delay 100000 --crash 1@0-1000000` takes about 20 seconds and 270 MB.
-- A computer that waits for the drive keeps reporting, so every tick of the wait is played, and time
-  grows with its length. `--drive 0 --split 0@0-1000000` takes about 13 seconds for all five
-  strategies, so a billion ticks would take about 4 hours. With 100 computers, 10,000 ticks take
-  about 15 seconds. With a huge delay, the wait's reports also pile up in memory.
+- Time and memory grow with the square of the computers. 2,000 take about 20 seconds and 140 MB.
+- A split costs about the same however it's written, but may make the job longer. 200 computers that
+  never meet take about 2 seconds.
+- A huge delay is costly by itself, with no outage or drive, since every report is kept until it
+  arrives. `--maps 900 --computers 100 --delay 1000000` takes 2 to 3 minutes and 2.2 GB. With
+  `--delay 100000` it takes about 25 seconds and 1 GB, and with `--delay 1000` about a second.
+- During a long outage it's costly even in a small office, since old reports make stopped computers
+  answer. `--computers 20 --delay 100000 --crash 1@0-1000000` takes about 20 seconds and 270 MB.
+- While a computer waits for the drive, every tick is played, so time grows with the length of the
+  wait. `--drive 0 --split 0@0-1000000` takes 15 to 20 seconds, so a billion ticks would take about
+  5 hours. With 100 computers, 10,000 ticks take about as long as those million. With a huge delay,
+  the wait's reports also pile up in memory.
