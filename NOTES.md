@@ -1,20 +1,12 @@
 # Notes
 
-## Open questions about the spec
-**May assignments make the shares uneven?** The ticket for `--assign` puts a member's assigned maps
-in its share, but SPEC.md says that shares differ by at most one, and the ticket doesn't lift that.
-Both can't hold when too many of the remaining maps are one member's, as with
-`--maps 4 --computers 2 --assign 1:0,1,2,3`. For now SPEC.md wins, in just those divisions: the
-excess goes to other members, so some assigned maps may be rendered at another desk while their own
-is up and in reach. If the desk matters more, SPEC.md and rule 3 have to change.
-
 ## Rules that must always hold
 1. No computer stops while any map lacks a saved result.
 2. No computer starts a map that it knows is finished, whether it saved that map or was sent its
    record.
 3. Peers with the same membership and remaining list divide it identically. Each remaining map goes
-   to exactly one of them, and their shares differ by at most one. Each starts from its own share,
-   so no two of them start the same map.
+   to exactly one of them, and their shares differ by at most one, whatever is assigned. Each
+   starts from its own share, so no two of them start the same map.
 4. If even one computer stays alive, every map gets finished, and every survivor stops.
 5. With no crashes and a perfect network, no effort is duplicated.
 6. The report is true: each tick of rendering is counted once, as useful, duplicated or lost.

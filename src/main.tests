@@ -745,7 +745,7 @@ test "the whole report, when assignments meet late reports, losses, a crash and 
   })
 }
 
-// SPEC.md's even shares outrank the assignment here: see the open question in NOTES.md.
+// SPEC.md's even shares outrank the assignment here.
 test "a computer that's assigned the whole job still gets only an even share" with scenarios {
   with_tool(() => {
     result = run_command("--maps 4 --computers 2 --assign 1:0,1,2,3 --strategy same --trace")
