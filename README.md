@@ -219,6 +219,8 @@ Besides the parts named above:
   this on generated crashes, splits, delays and losses, with and without a drive and assignments. It
   audits each start, drop and stop against the records that were delivered, and compares each run
   with one that plays every tick.
+- From its second crash on, a computer that never stays up long enough to finish a render delays no
+  map more than a dead one would. This is tried without a drive.
 - With no faults, no loss and a delay of 1, nothing is duplicated, whatever is assigned.
 - With no splits, a drive changes nothing in a run.
 - A whole run has the same log as a slow, plain version of the rules, and the totals match that
@@ -228,14 +230,16 @@ Besides the parts named above:
   map, for up to 1,000 maps and 60 computers.
 - Which maps move, and to whom, when shares are evened out, and that assignments and silence change
   no answer of a run that has neither.
-- The network's delays and losses, the notation for faults, and the spread of random ones.
+- The network's delays and losses, the notation for faults, the spread of random ones, and that they
+  depend only on the maps, computers and seed.
 - The printing, "overhead" and "done at", exit codes 2 and 3, and that a command always prints the
   same report.
 
 ## What's checked at run time
 Indexes and arithmetic that the compiler couldn't prove safe are checked as the program runs. So are
-three assumptions: that a computer is one of its own members, that every assigned map is in the job,
-and that a quiet run which isn't over has a crash or a restart ahead of it.
+four assumptions: that a computer is one of its own members, that every assigned map is in the job,
+that a healthy run saves its maps, and that a quiet run which isn't over has a crash or a restart
+ahead of it.
 
 ## How large a job can be
 Nothing checks that a job fits in memory, or will end soon. These times are for all five strategies,
