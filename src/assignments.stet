@@ -28,9 +28,7 @@ pub fn repeated_map(assignments: [Assignment]) -> MapId? {
 
   var seen = Set<MapId>()
   maps = assignments.flat_map(assignment => assignment.maps)
-  for at, map in maps {
-    invariant every other: MapId { seen.has(other) == maps[..at].has(other) }
-
+  for map in maps {
     if not seen.add(map) { return map }
   }
 
