@@ -204,8 +204,7 @@ A computer's *news* of a peer is the newest report that it has from that peer. I
   what the splits say. That a split then costs about the same however it's written is only tested,
   in test/splits.sh.
 - Skipping quiet ticks passes over no message, crash or restart, and a tick isn't quiet if a
-  computer is working, even in silence. That the run is otherwise the same
-  is only tested.
+  computer is working, even in silence. That the run is otherwise the same is only tested.
 - The counts of finished maps, duplicates and stopped computers agree with the run's log, which is
   what `--trace` prints, and so do the totals of useful, duplicated and lost ticks. It's only tested
   that the log has every render once, with its true length and outcome, including the held maps that
