@@ -68,6 +68,27 @@ test "a strategy that's named counts toward the exit code, wherever its row is" 
   })
 }
 
+test "each strategy has one row, in the usual order, however it's asked for" with scenarios {
+  scenario = "--maps 20 --computers 2 --crash 0@112 --crash 1@112 --split all@0-60"
+  strategies = "--strategy grid --strategy shuffled --strategy grid"
+  with_tool(() => {
+    expect run_command("{scenario} {strategies}") == CommandResult {
+      exit_code: 1,
+      stdout: """
+        20 maps, 2 computers, seed 1, delay up to 1, loss 0%
+          --crash 0@112
+          --crash 1@112
+          --split all@0-60
+
+        strategy  finished  duplicates  duplicated ticks  overhead  lost ticks  done at  stopped
+        shuffled     19/20           2                14      7.4%           3    never      0/2
+        grid         20/20           0                 0      0.0%           0      111      1/2
+
+        """,
+    }
+  })
+}
+
 // Each gets through about 215 of the 300 maps, of which two random orders would share about 155.
 test "on a grid, two computers that are long apart don't repeat nearly all of each other's work"
     with scenarios {
@@ -208,6 +229,53 @@ test "the whole report, with a delay of 1, at which no report is late" with scen
   })
 }
 
+test "the whole report, when splits overlap and touch" with scenarios {
+  splits = "--split 0,1/2@10-50 --split 1,2,3@30-70 --split all@70-80"
+  with_tool(() => {
+    expect run_command("--maps 40 --computers 6 {splits}") == CommandResult {
+      stdout: """
+        40 maps, 6 computers, seed 1, delay up to 1, loss 0%
+          --split 0,1/2@10-50
+          --split 1,2,3@30-70
+          --split all@70-80
+
+        strategy   finished  duplicates  duplicated ticks  overhead  lost ticks  done at  stopped
+        same          40/40          30               255     63.4%           0      133      6/6
+        opposite      40/40          28               227     56.5%           0      134      6/6
+        staggered     40/40           8                58     14.4%           0       85      6/6
+        shuffled      40/40          16               130     32.3%           0      112      6/6
+        grid          40/40          15               142     35.3%           0      115      6/6
+
+        """,
+    }
+  })
+}
+
+test "a computer that comes back ages later learns that the job is done" with scenarios {
+  scenario = "--maps 2 --computers 2 --crash 1@0-1000000000000 --strategy same --trace"
+  with_tool(() => {
+    expect run_command(scenario) == CommandResult {
+      stdout: """
+        2 maps, 2 computers, seed 1, delay up to 1, loss 0%
+          --crash 1@0-1000000000000
+
+        same 0: computer 1 crashes
+        same 5: computer 0 starts map 0 (its share is 2 of 2, with 1 member)
+        same 14: computer 0 saves map 0
+        same 14: computer 0 starts map 1 (its share is 1 of 1, with 1 member)
+        same 24: computer 0 saves map 1
+        same 24: computer 0 stops
+        same 1000000000000: computer 1 restarts
+        same 1000000000002: computer 1 stops
+
+        strategy  finished  duplicates  duplicated ticks  overhead  lost ticks  done at  stopped
+        same           2/2           0                 0      0.0%           0       24      2/2
+
+        """,
+    }
+  })
+}
+
 test "a slow message still arrives while no computer has anything to say" with scenarios {
   scenario = "--maps 2 --computers 3 --delay 30 --crash 1@0-1000 --crash 2@0-20"
   with_tool(() => {
@@ -246,11 +314,55 @@ test "the whole report, when the seed decides the faults, the delays and the los
   })
 }
 
+test "the whole report, when random faults meet a written one and a drive" with scenarios {
+  scenario = "--maps 30 --computers 5 --seed 9 --delay 3 --loss 10 --drive 2"
+  faults = "--crash 1@20-30 --random-crashes 2 --random-splits 2"
+  with_tool(() => {
+    expect run_command("{scenario} {faults}") == CommandResult {
+      stdout: """
+        30 maps, 5 computers, seed 9, delay up to 3, loss 10%
+          --drive 2
+          --crash 1@20-30
+          --crash 3@66-120
+          --crash 4@61
+          --split 0,4/1/2/3@13-16
+          --split 0,1,2/3/4@43-66
+
+        strategy   finished  duplicates  duplicated ticks  overhead  lost ticks  done at  stopped
+        same          30/30           3                26      9.3%          38       99      4/5
+        opposite      30/30           5                34     12.1%          33      103      4/5
+        staggered     30/30           2                20      7.1%          32       87      4/5
+        shuffled      30/30           3                29     10.4%          28       94      4/5
+        grid          30/30           5                38     13.6%          23       92      4/5
+
+        """,
+    }
+  })
+}
+
 test "an empty list is done at once" with scenarios {
   with_tool(() => {
     result = run_command("--maps 0")
     expect result.exit_code == 0
     expect row_of(result, "same") == ["same", "0/0", "0", "0", "-", "0", "0", "8/8"]
+  })
+}
+
+test "with no maps, every computer stops in tick 0" with scenarios {
+  scenario = "--maps 0 --computers 2 --strategy grid --trace"
+  with_tool(() => {
+    expect run_command(scenario) == CommandResult {
+      stdout: """
+        0 maps, 2 computers, seed 1, delay up to 1, loss 0%
+
+        grid 0: computer 0 stops
+        grid 0: computer 1 stops
+
+        strategy  finished  duplicates  duplicated ticks  overhead  lost ticks  done at  stopped
+        grid           0/0           0                 0         -           0        0      2/2
+
+        """,
+    }
   })
 }
 
@@ -758,6 +870,36 @@ test "a computer that's assigned the whole job still gets only an even share" wi
   })
 }
 
+test "the maps that don't fit in an even share are dealt to the others, last first" with scenarios {
+  scenario = "--maps 5 --computers 3 --assign 2:0,1,2,3,4 --strategy same --trace"
+  with_tool(() => {
+    expect run_command(scenario) == CommandResult {
+      stdout: """
+        5 maps, 3 computers, seed 1, delay up to 1, loss 0%
+          --assign 2:0,1,2,3,4
+
+        same 5: computer 0 starts map 4 (its share is 2 of 5, with 3 members)
+        same 5: computer 1 starts map 3 (its share is 1 of 5, with 3 members)
+        same 5: computer 2 starts map 0 (its share is 2 of 5, with 3 members)
+        same 14: computer 0 saves map 4
+        same 14: computer 0 starts map 2 (its share is 1 of 2, with 3 members)
+        same 14: computer 2 saves map 0
+        same 14: computer 2 starts map 1 (its share is 1 of 2, with 3 members)
+        same 17: computer 1 saves map 3
+        same 20: computer 0 saves map 2
+        same 24: computer 2 saves map 1
+        same 24: computer 2 stops
+        same 25: computer 0 stops
+        same 25: computer 1 stops
+
+        strategy  finished  duplicates  duplicated ticks  overhead  lost ticks  done at  stopped
+        same           5/5           0                 0      0.0%           0       24      3/3
+
+        """,
+    }
+  })
+}
+
 test "a bad assignment is refused, with the reason" with scenarios {
   misfit = "--assign must be a computer and maps of the job, like 2:10,11,40, and not"
   (options, message) = each(
@@ -773,6 +915,14 @@ test "a bad assignment is refused, with the reason" with scenarios {
   with_tool(() => {
     expect run_command(options)
       == CommandResult { exit_code: 2, stderr: "mapdesk: {message} (see --help)\n" }
+  })
+}
+
+// The healthy run of so many maps would take hours.
+test "a bad option is refused before the healthy run that random faults need" with scenarios {
+  with_tool(() => {
+    result = run_command("--maps 1000000 --random-crashes 1 --assign 2:1,4x")
+    expect result.exit_code == 2 and result.stdout == "" and result.stderr.contains("4x")
   })
 }
 
@@ -1003,6 +1153,40 @@ test "a silent computer still hears its peers, and reports again when it stops" 
 
           """,
       }
+  })
+}
+
+test "no stopped peer answers a silent computer, so it waits for the drive" with scenarios {
+  scenario = "--maps 1 --computers 3 --drive 0"
+  faults = "--crash 1@16-17 --crash 1@18-19 --split 1@0-20 --split 0@20-60"
+  with_tool(() => {
+    expect run_command("{scenario} {faults} --strategy same --trace") == CommandResult {
+      stdout: """
+        1 map, 3 computers, seed 1, delay up to 1, loss 0%
+          --drive 0
+          --crash 1@16-17
+          --crash 1@18-19
+          --split 1@0-20
+          --split 0@20-60
+
+        same 5: computer 0 starts map 0 (its share is 1 of 1, with 2 members)
+        same 5: computer 1 starts map 0 (its share is 1 of 1, with 1 member)
+        same 14: computer 0 saves map 0
+        same 14: computer 0 stops
+        same 14: computer 1 holds map 0
+        same 15: computer 2 stops
+        same 16: computer 1 crashes
+        same 17: computer 1 restarts
+        same 18: computer 1 crashes
+        same 19: computer 1 restarts
+        same 60: computer 1 saves map 0, a duplicate
+        same 60: computer 1 stops
+
+        strategy  finished  duplicates  duplicated ticks  overhead  lost ticks  done at  stopped
+        same           1/1           1                 9    100.0%           0       14      3/3
+
+        """,
+    }
   })
 }
 
