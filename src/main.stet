@@ -1,177 +1,11 @@
 // The command, which runs one scenario under each ordering strategy and compares them.
 import cli
 import io
-import system
-import ./assignments { Assignment, has_no_repeats, repeated_map }
-import ./chaos { Chaos, healthy_ticks }
-import ./faults { Crash, Faults, Split }
-import ./network { Delay, Links, Percent }
-import ./office { Scenario }
-import ./ordering { ComputerId, Strategy }
+import ./command_line { Options, scenario_of }
+import ./office
+import ./ordering { Strategy }
 import ./report { Row }
 import ./tally { Tally }
-
-// Counts have 32 bits, which is more than fits in memory, and keeps sums of ticks from overflowing.
-type Count = u32
-type Computers = Int where 1 <= it <= 4_294_967_295
-
-// Simulates computers that render a list of maps with no coordinator, and compares how much effort
-// each ordering strategy duplicates. Computers are numbered from 0, and time is in ticks.
-data Options {
-  maps: Count = 300,  // how many maps to render
-  computers: Computers = 8,  // how many computers share them
-  drive: ComputerId?,  // finish a map only by saving it to a shared drive beside this computer
-  assignments: List<Text>,  // have a computer render these maps first, numbered from 0 (2:10,11,40)
-  crashes: List<Crash>,  // take a computer down, for good (3@40) or for a while (3@40-90)
-  splits: List<Split>,  // cut groups off from each other and the rest (0,1/2,3@10-200 or all@0-50)
-  random_crashes: Count = 0,  // add this many crashes, chosen by the seed
-  random_splits: Count = 0,  // add this many splits, chosen by the seed
-  delay: Delay = 1,  // the longest that a message takes
-  loss: Percent = 0,  // how many messages in 100 are lost
-  strategies: List<Strategy>,  // run only this strategy
-  seed: Int = 1,  // decides everything that's left to chance
-  trace: Bool,  // also print what each computer does
-}
-
-Options is cli.Cli {
-  maps as "--maps N",
-  computers as "--computers N",
-  drive as "--drive WHO",
-  assignments as "--assign WHO:MAPS",
-  crashes as "--crash WHO@WHEN",
-  splits as "--split GROUPS@WHEN",
-  random_crashes as "--random-crashes N",
-  random_splits as "--random-splits N",
-  delay as "--delay TICKS",
-  loss as "--loss PERCENT",
-  strategies as "--strategy",
-  seed as "--seed N"
-}
-
-fn scenario_of(options: Options) -> Scenario {
-  // The scenario is the one that was asked for.
-  claim if succeeds {
-    result.maps == options.maps
-      and result.computers == options.computers
-      and result.links.max_delay == options.delay
-      and result.links.loss == options.loss
-      and result.seed == options.seed
-      and result.drive == options.drive
-  }
-
-  // A drive is beside a computer that's there, and no split keeps anybody from it forever.
-  claim if succeeds and options.drive is some(beside) {
-    beside < options.computers
-      and every split in result.faults.splits { split.span.until is not none }
-  }
-
-  // It has the faults that were written out, and then as many random ones as were asked for.
-  claim if succeeds {
-    options.crashes.is_prefix_of(result.faults.crashes)
-      and options.splits.is_prefix_of(result.faults.splits)
-      and result.faults.crashes.size == options.crashes.size + options.random_crashes
-      and result.faults.splits.size == options.splits.size + options.random_splits
-  }
-
-  // It has the assignments that were written, which fit the job and name no map twice.
-  claim if succeeds { are_assignments_of(result.assignments, options) }
-
-  // Only a command that's accepted, and has random faults, pays for the healthy run.
-  claim if fails or options.random_crashes == 0 and options.random_splits == 0 {
-    healthy_ticks never called
-  }
-
-  var faults = Faults { crashes: options.crashes, splits: options.splits }
-  if faults.unknown_computer(options.computers) is some(unknown) {
-    refuse_computer(unknown, options.computers)
-  }
-
-  if options.drive is some(beside) {
-    if beside >= options.computers { refuse_computer(beside, options.computers) }
-    if faults.splits.first_where(split => split.span.until is none) is some(split) {
-      written = system.unquoted_line("{split}")
-      fail cli.invalid(
-        "mapdesk",
-        "--split {written} never ends, so a computer might wait forever for the drive",
-      )
-    }
-  }
-
-  assignments = read_assignments(options)
-  if options.random_crashes > 0 or options.random_splits > 0 {
-    horizon = healthy_ticks(options.maps, options.computers, options.seed)
-    chaos = Chaos { computers: options.computers, horizon, seed: options.seed }
-    faults.crashes += chaos.crashes(options.random_crashes)
-    faults.splits += chaos.splits(options.random_splits)
-  }
-
-  Scenario {
-    maps: options.maps,
-    computers: options.computers,
-    faults,
-    links: Links { max_delay: options.delay, loss: options.loss },
-    seed: options.seed,
-    drive: options.drive,
-    assignments,
-  }
-}
-
-// All strategies meet the same random faults, whichever of them are asked for.
-pub proof fn strategies_change_no_fault(options: Options, strategies: List<Strategy>) {
-  claim if scenario_of(options) returns a
-      and scenario_of(Options { ..options, strategies }) returns b {
-    a.faults == b.faults
-  }
-}
-
-spec fn are_assignments_of(assignments: [Assignment], options: Options) -> Bool {
-  assignments.size == options.assignments.size
-    and has_no_repeats(assignments)
-    and every at, assignment in assignments {
-      Assignment.read(options.assignments[at]) == assignment
-        and assignment.computer < options.computers
-        and every map in assignment.maps { map < options.maps }
-    }
-}
-
-// These are read here and not by cli, whose message wouldn't show a map that's too large to read.
-fn read_assignments(options: Options) -> List<Assignment> {
-  claim if succeeds { are_assignments_of(result, options) }
-
-  var assignments = List<Assignment>()
-  for text in options.assignments {
-    assignment = Assignment.read(text) else fail unreadable_assignment(text)
-    if assignment.computer >= options.computers {
-      refuse_computer(assignment.computer, options.computers)
-    }
-
-    if assignment.maps.first_where(map => map >= options.maps) is some(map) {
-      fail cli.invalid(
-        "mapdesk",
-        "there's no map {map}: the job has {options.maps}, numbered from 0",
-      )
-    }
-
-    assignments.push(assignment)
-  }
-
-  if repeated_map(assignments) is some(map) {
-    fail cli.invalid("mapdesk", "map {map} is assigned twice")
-  }
-
-  assignments
-}
-
-// A message cuts off quoted text at 1,000 bytes, which could hide the bad map.
-fn unreadable_assignment(text: Str) -> cli.Error {
-  misfit: LogLine = "--assign must be a computer and maps of the job, like 2:10,11,40, and not"
-  if text.size <= 1000 { return cli.invalid("mapdesk", "{misfit} {text}") }
-  cli.invalid("mapdesk", "{misfit} {system.unquoted_line(text)}")
-}
-
-fn refuse_computer(unknown: ComputerId, computers: Computers) {
-  fail cli.invalid("mapdesk", "there's no computer {unknown}: they go from 0 to {computers - 1}")
-}
 
 fn exit_code(rows: [Row], maps: Size) -> u8 {
   // One strategy's success doesn't hide another's unfinished maps.
