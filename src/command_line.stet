@@ -8,6 +8,8 @@ import ./network { Delay, Links, Percent }
 import ./office { Scenario }
 import ./ordering { ComputerId, Strategy }
 
+const max_quoted_bytes = 1000  // A LogLine cuts off the text that it quotes after this many.
+
 // Counts have 32 bits, which is more than fits in memory, and keeps sums of ticks from overflowing.
 type Count = u32
 type Computers = Int where 1 <= it <= 4_294_967_295
@@ -79,21 +81,8 @@ pub fn scenario_of(options: Options) -> Scenario {
   }
 
   var faults = Faults { crashes: options.crashes, splits: options.splits }
-  if faults.unknown_computer(options.computers) is some(unknown) {
-    refuse_computer(unknown, options.computers)
-  }
-
-  if options.drive is some(beside) {
-    if beside >= options.computers { refuse_computer(beside, options.computers) }
-    if faults.splits.first_where(split => split.span.until is none) is some(split) {
-      written = system.unquoted_line("{split}")
-      fail cli.invalid(
-        "mapdesk",
-        "--split {written} never ends, so a computer might wait forever for the drive",
-      )
-    }
-  }
-
+  check_faults(faults, options.computers)
+  if options.drive is some(beside) { check_drive(beside, faults, options.computers) }
   assignments = read_assignments(options)
   if options.random_crashes > 0 or options.random_splits > 0 {
     horizon = healthy_ticks(options.maps, options.computers, options.seed)
@@ -121,6 +110,18 @@ pub proof fn strategies_change_no_fault(options: Options, strategies: List<Strat
   }
 }
 
+fn check_faults(faults: Faults, computers: Computers) {
+  if faults.unknown_computer(computers) is some(id) { fail unknown_computer(id, computers) }
+}
+
+fn check_drive(beside: ComputerId, faults: Faults, computers: Computers) {
+  if beside >= computers { fail unknown_computer(beside, computers) }
+  if faults.splits.first_where(split => split.span.until is none) is some(split) {
+    written = system.unquoted_line("{split}")
+    fail refusal("--split {written} never ends, so a computer might wait forever for the drive")
+  }
+}
+
 spec fn are_assignments_of(assignments: [Assignment], options: Options) -> Bool {
   assignments.size == options.assignments.size
     and has_no_repeats(assignments)
@@ -139,33 +140,34 @@ fn read_assignments(options: Options) -> List<Assignment> {
   for text in options.assignments {
     assignment = Assignment.read(text) else fail unreadable_assignment(text)
     if assignment.computer >= options.computers {
-      refuse_computer(assignment.computer, options.computers)
+      fail unknown_computer(assignment.computer, options.computers)
     }
 
     if assignment.maps.first_where(map => map >= options.maps) is some(map) {
-      fail cli.invalid(
-        "mapdesk",
-        "there's no map {map}: the job has {options.maps}, numbered from 0",
-      )
+      fail refusal("there's no map {map}: the job has {options.maps}, numbered from 0")
     }
 
     assignments.push(assignment)
   }
 
-  if repeated_map(assignments) is some(map) {
-    fail cli.invalid("mapdesk", "map {map} is assigned twice")
-  }
-
+  if repeated_map(assignments) is some(map) { fail refusal("map {map} is assigned twice") }
   assignments
 }
 
-// A message cuts off quoted text at 1,000 bytes, which could hide the bad map.
 fn unreadable_assignment(text: Str) -> cli.Error {
   misfit: LogLine = "--assign must be a computer and maps of the job, like 2:10,11,40, and not"
-  if text.size <= 1000 { return cli.invalid("mapdesk", "{misfit} {text}") }
-  cli.invalid("mapdesk", "{misfit} {system.unquoted_line(text)}")
+
+  // Quotes show where the text begins and ends, even if it's empty or has stray spaces. They're
+  // given up only for text that they would cut off, since the bad map may be at its end.
+  if text.size <= max_quoted_bytes {
+    refusal("{misfit} {text}")
+  } else {
+    refusal("{misfit} {system.unquoted_line(text)}")
+  }
 }
 
-fn refuse_computer(unknown: ComputerId, computers: Computers) {
-  fail cli.invalid("mapdesk", "there's no computer {unknown}: they go from 0 to {computers - 1}")
+fn unknown_computer(id: ComputerId, computers: Computers) -> cli.Error {
+  refusal("there's no computer {id}: they go from 0 to {computers - 1}")
 }
+
+fn refusal(reason: LogLine) -> cli.Error { cli.invalid("mapdesk", reason) }
