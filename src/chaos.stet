@@ -7,7 +7,32 @@ import ./seeds
 import ./tally { Tally }
 
 // Each fault begins within `horizon` ticks of the start, and lasts for up to as many.
-pub data Chaos { computers: Size, horizon: Tick, seed: Int } where computers >= 1 and horizon >= 1
+data Chaos { computers: Size, horizon: Tick, seed: Int } where computers >= 1 and horizon >= 1
+
+// Adds this many random crashes and splits. They're spread over the time that the job takes when
+// nothing goes wrong, so asking for any costs one more run of the office: the healthy run.
+pub fn with_random_faults(take scenario: Scenario, crashes: Size, splits: Size) -> Scenario {
+  spec written = (old scenario).faults
+
+  // Only the faults change. Those that were written come first, and then as many as were asked for.
+  claim identical(result, Scenario { ..old scenario, faults: result.faults })
+  claim written.crashes.is_prefix_of(result.faults.crashes)
+    and written.splits.is_prefix_of(result.faults.splits)
+    and result.faults.crashes.size == written.crashes.size + crashes
+    and result.faults.splits.size == written.splits.size + splits
+
+  // Every random split ends, so none keeps a computer from the drive forever.
+  claim every at, split in result.faults.splits {
+    at < written.splits.size or split.span.until is not none
+  }
+
+  if crashes == 0 and splits == 0 { return scenario }
+  horizon = healthy_ticks(scenario.maps, scenario.computers, scenario.seed)
+  chaos = Chaos { computers: scenario.computers, horizon, seed: scenario.seed }
+  scenario.faults.crashes += chaos.crashes(crashes)
+  scenario.faults.splits += chaos.splits(splits)
+  scenario
+}
 
 // Returns the "done at" of `same` when nothing goes wrong, or 1 if there are no maps. It takes a
 // whole run, since no formula gives how long free computers wait for busy ones.
@@ -18,7 +43,7 @@ pub fn healthy_ticks(maps: Size, computers: Size, seed: Int) -> Int {
 }
 
 // About half of the crashes are for good.
-pub fn Chaos.crashes(self, count: Size) -> List<Crash> {
+fn Chaos.crashes(self, count: Size) -> List<Crash> {
   var rng = seeds.generator(@seed, :crashes)
   List.filled_by(count, _ => {
     span = @span(edit rng)
@@ -28,7 +53,7 @@ pub fn Chaos.crashes(self, count: Size) -> List<Crash> {
 }
 
 // Each split deals the computers into two or more groups, if there are that many, and heals.
-pub fn Chaos.splits(self, count: Size) -> List<Split> {
+fn Chaos.splits(self, count: Size) -> List<Split> {
   var rng = seeds.generator(@seed, :splits)
   List.filled_by(count, _ => Split { sides: :groups(@groups(edit rng)), span: @span(edit rng) })
 }

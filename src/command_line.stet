@@ -2,7 +2,6 @@
 import cli
 import system
 import ./assignments { Assignment, has_no_repeats, repeated_map }
-import ./chaos { Chaos, healthy_ticks }
 import ./faults { Crash, Faults, Split }
 import ./network { Delay, Links, Percent }
 import ./office { Scenario }
@@ -47,11 +46,14 @@ pub Options is cli.Cli {
   seed as "--seed N"
 }
 
-pub fn scenario_of(options: Options) -> Scenario {
+// Returns the scenario as it's written, before any random faults are added, or refuses the options.
+pub fn written_scenario(options: Options) -> Scenario {
   // The scenario is the one that was asked for.
   claim if succeeds {
     result.maps == options.maps
       and result.computers == options.computers
+      and result.faults.crashes == options.crashes
+      and result.faults.splits == options.splits
       and result.links.max_delay == options.delay
       and result.links.loss == options.loss
       and result.seed == options.seed
@@ -64,33 +66,12 @@ pub fn scenario_of(options: Options) -> Scenario {
       and every split in result.faults.splits { split.span.until is not none }
   }
 
-  // It has the faults that were written out, and then as many random ones as were asked for.
-  claim if succeeds {
-    options.crashes.is_prefix_of(result.faults.crashes)
-      and options.splits.is_prefix_of(result.faults.splits)
-      and result.faults.crashes.size == options.crashes.size + options.random_crashes
-      and result.faults.splits.size == options.splits.size + options.random_splits
-  }
-
   // It has the assignments that were written, which fit the job and name no map twice.
   claim if succeeds { are_assignments_of(result.assignments, options) }
 
-  // Only a command that's accepted, and has random faults, pays for the healthy run.
-  claim if fails or options.random_crashes == 0 and options.random_splits == 0 {
-    healthy_ticks never called
-  }
-
-  var faults = Faults { crashes: options.crashes, splits: options.splits }
+  faults = Faults { crashes: options.crashes, splits: options.splits }
   check_faults(faults, options.computers)
   if options.drive is some(beside) { check_drive(beside, faults, options.computers) }
-  assignments = read_assignments(options)
-  if options.random_crashes > 0 or options.random_splits > 0 {
-    horizon = healthy_ticks(options.maps, options.computers, options.seed)
-    chaos = Chaos { computers: options.computers, horizon, seed: options.seed }
-    faults.crashes += chaos.crashes(options.random_crashes)
-    faults.splits += chaos.splits(options.random_splits)
-  }
-
   Scenario {
     maps: options.maps,
     computers: options.computers,
@@ -98,15 +79,7 @@ pub fn scenario_of(options: Options) -> Scenario {
     links: Links { max_delay: options.delay, loss: options.loss },
     seed: options.seed,
     drive: options.drive,
-    assignments,
-  }
-}
-
-// All strategies meet the same random faults, whichever of them are asked for.
-pub proof fn strategies_change_no_fault(options: Options, strategies: List<Strategy>) {
-  claim if scenario_of(options) returns a
-      and scenario_of(Options { ..options, strategies }) returns b {
-    a.faults == b.faults
+    assignments: read_assignments(options),
   }
 }
 

@@ -1213,28 +1213,12 @@ type TinyJob = u32 where it <= 8
 type SmallOffice = Int where 1 <= it <= 12
 
 // A run is over within 125 ticks, so this many faults all but surely show every start and length.
-fn with_many_random_faults(maps: TinyJob, computers: SmallOffice, seed: Int) -> Options {
-  Options {
-    maps,
-    computers,
-    drive: none,
-    assignments: [],
-    crashes: [],
-    splits: [],
-    random_crashes: 6000,
-    random_splits: 3000,
-    strategies: [],
-    seed,
-    trace: false,
-  }
-}
-
 test "random faults begin in any tick of a healthy run, and last up to as long" (
   maps: TinyJob,
   computers: SmallOffice,
   seed: Int,
 ) with scenarios {
-  drawn = scenario_of(with_many_random_faults(maps, computers, seed)).faults
+  drawn = with_random_faults(Scenario { maps, computers, seed }, 6000, 3000).faults
   with_tool(() => {
     healthy = run_command("--maps {maps} --computers {computers} --seed {seed} --strategy same")
     done_at = read_number(row_of(healthy, "same")[6]) else panic("it's never done")
