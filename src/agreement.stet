@@ -27,7 +27,7 @@ pub proof fn peers_divide_identically(a: Computer, b: Computer) {
   same_view_gives_same_lists(a, b)
 }
 
-// Two peers that decide with the same view never start the same map. A tick forgets silent peers
+// Two peers that decide with the same view never start the same map. A tick forgets unheard peers
 // before it decides, so the view that it decides with is the one that it leaves.
 pub fn peers_never_start_the_same_map(edit a: Computer, edit b: Computer) -> ProofOnly<Bool> {
   claim result

@@ -10,9 +10,12 @@ import ./ordering { ComputerId, MapId, Orders }
 
 part agreement
 
-// A peer that has been silent for this many ticks counts as unreachable. A computer also listens
+// A peer that has gone unheard for this many ticks counts as unreachable. A computer also listens
 // for this long after it boots, so that it doesn't start work as if it were alone.
 const patience = 5
+
+// A working computer goes silent once it has restarted this often without finishing a render.
+const restarts_to_go_silent = 2
 
 pub type Activity = idle | rendering(MapId) | stopped
 
@@ -231,7 +234,7 @@ pub fn Computer.restart(edit self) {
   @restarts += 1
 }
 
-// Forgets the peers that have been silent for too long once these ticks have passed.
+// Forgets the peers that have gone unheard for too long once these ticks have passed.
 pub fn Computer.pass_time(edit self, ticks: Int) {
   claim identical(@finished, old @finished) and identical(@held, old @held)
   claim @activity == old @activity and @uptime == old @uptime + ticks and @restarts == old @restarts
@@ -301,7 +304,7 @@ pub fn Computer.tick(edit self) -> Decision {
     }
   }
 
-  // It forgets just the peers that have been silent for too long.
+  // It forgets just the peers that have gone unheard for too long.
   claim @uptime == old @uptime + 1
   claim every id, peer in old @peers {
     @peers[id]
@@ -406,6 +409,7 @@ pub fn Computer.report(self, now: Int) -> Report? {
   }
 
   // A working computer is silent just when it has restarted twice with no render finished since.
+  // The 2 is written out, so that the claim checks the constant.
   claim if @activity is not :stopped { (result is none) == (@restarts >= 2) }
 
   // However often it restarts, a stopped one answers unless every peer in its news has stopped.
@@ -418,7 +422,7 @@ pub fn Computer.report(self, now: Int) -> Report? {
   speaks = if @activity is :stopped {
     @peers.any(peer => peer is some(news) and news.latest.activity is not :stopped)
   } else {
-    @restarts < 2
+    @restarts < restarts_to_go_silent
   }
 
   if not speaks { return none }
