@@ -35,14 +35,15 @@ pub fn Faults.is_down(self, computer: ComputerId, tick: Int) -> Bool {
   @crashes.any(crash => crash.computer == computer and crash.span.has(tick))
 }
 
-pub fn Faults.is_down_for_good(self, computer: ComputerId, tick: Int) -> Bool {
+// Returns true once a crash that was written with no end has begun, as 1@80 does in tick 80.
+pub fn Faults.is_in_endless_crash(self, computer: ComputerId, tick: Int) -> Bool {
   @crashes.any(
     crash => crash.computer == computer and crash.span.has(tick) and crash.span.until is none
   )
 }
 
-// Returns true if the computer is down from this tick on. Unlike `is_down_for_good`, it looks ahead
-// through crashes that overlap or touch, so it's true in tick 27 of 1@27-90 with 1@80.
+// Returns true if the computer is down from this tick on. It looks ahead through crashes that
+// overlap or touch, so with 1@27-90 and 1@80 it's true in tick 27, before the endless crash begins.
 pub fn Faults.never_restarts(self, computer: ComputerId, tick: Int) -> Bool {
   claim result == every later: Int { later < tick or @is_down(computer, later) }
 

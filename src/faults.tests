@@ -3,8 +3,8 @@ import ./helpers { faults_of }
 test "a crash lasts from its first tick up to its last, or for good" {
   faults = faults_of(crashes: ["1@5-8", "1@7-9", "2@6"])
   expect [4, 5, 8, 9].map(tick => faults.is_down(1, tick)) == [false, true, true, false]
-  expect not faults.is_down(0, 6) and not faults.is_down_for_good(1, 6)
-  expect not faults.is_down_for_good(2, 5) and faults.is_down_for_good(2, 6)
+  expect not faults.is_down(0, 6) and not faults.is_in_endless_crash(1, 6)
+  expect not faults.is_in_endless_crash(2, 5) and faults.is_in_endless_crash(2, 6)
   expect [0, 5, 7, 8, 9].map(tick => faults.next_crash_or_restart(tick)) == [5, 6, 8, 9, none]
 }
 
@@ -13,6 +13,12 @@ test "a computer never restarts if its crashes leave no gap, in whatever order t
   expect [2, 3, 9, 10, 39, 40].map(tick => faults.never_restarts(1, tick))
     == [false, false, false, true, true, true]
   expect not faults.never_restarts(2, 10)
+}
+
+test "a computer may be known never to restart before its endless crash begins" {
+  faults = faults_of(crashes: ["1@27-90", "1@80"])
+  expect [26, 27, 79, 80].map(tick => faults.never_restarts(1, tick)) == [false, true, true, true]
+  expect [27, 79, 80].map(tick => faults.is_in_endless_crash(1, tick)) == [false, false, true]
 }
 
 test "the computers that a split doesn't name stay together" {

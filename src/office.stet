@@ -107,7 +107,7 @@ spec fn saves_only_in_reach(events: [Event], faults: Faults, drive: ComputerId?)
   }
 }
 
-// Runs until each computer has stopped or is down for good.
+// Runs until each computer has stopped or is in a crash that has no end.
 pub fn run(scenario: Scenario, strategy: Strategy) -> List<Event> {
   claim nobody_stops_early(result, scenario.maps)
   claim saves_only_in_reach(result, scenario.faults, scenario.drive)
@@ -159,7 +159,7 @@ fn Office.new(scenario: Scenario, strategy: Strategy) -> Office {
 
 fn Office.is_over(self) -> Bool {
   @desks.all(desk => {
-    desk.computer.activity is :stopped or @faults.is_down_for_good(desk.computer.id, @now)
+    desk.computer.activity is :stopped or @faults.is_in_endless_crash(desk.computer.id, @now)
   })
 }
 
