@@ -1,5 +1,5 @@
 // The maps that the user wants rendered early, and by a particular computer.
-import ./faults { read_number }
+import ./notation { read_number }
 import ./ordering { ComputerId, MapId }
 
 pub data Assignment { computer: ComputerId, maps: List<MapId> }

@@ -1,4 +1,5 @@
 // The crashes and network splits that a run has to get through.
+import ./notation { read_number }
 import ./ordering { ComputerId }
 
 pub type Tick = Size
@@ -133,8 +134,6 @@ pub Split is FromText {
     Split { sides: try read_sides(sides), span: try read_span(try span) }
   }
 }
-
-pub fn read_number(text: Str) -> Size? { Size.of(try text.parse_digits(10)) }
 
 fn read_span(text: Str) -> Span? {
   (first, rest) = text.cut('-')

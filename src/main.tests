@@ -1,6 +1,7 @@
 // These tests run the real main on a simulated machine.
 import server/scenarios { CommandResult, run_command }
-import ./faults { Crash, Span, read_number }
+import ./faults { Crash, Span }
+import ./notation { read_number }
 
 fn with_tool(scene: fn()) { scenarios.run(main, autostart: false, scene) }
 

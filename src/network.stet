@@ -3,6 +3,7 @@ import bitset { BitSet }
 import random
 import sorted { SortedMap }
 import ./computer { Report }
+import ./map_sets { is_subset }
 import ./ordering { ComputerId }
 import ./partition { Partition, are_apart }
 import ./seeds
@@ -36,12 +37,6 @@ pub spec fn Network.due_at(self, tick: Int) -> [Envelope] { @in_flight.get(tick)
 // No message is due before this tick.
 pub spec fn Network.is_clear_before(self, tick: Int) -> Bool {
   every batch in @in_flight.entries() { batch.key >= tick }
-}
-
-pub spec fn is_subset(part: BitSet, whole: BitSet) -> Bool {
-  every map: Int {
-    if part.has(map) { whole.has(map) }
-  }
 }
 
 pub fn Network.new(computers: Size, links: Links, seed: Int) -> Network {

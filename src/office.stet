@@ -5,7 +5,8 @@ import bitset { BitSet }
 import ./assignments { Assignment, by_map }
 import ./computer { Activity, Computer, Pick }
 import ./faults { Faults, Sides }
-import ./network { Envelope, Links, Network, is_subset }
+import ./map_sets { is_subset }
+import ./network { Envelope, Links, Network }
 import ./ordering { ComputerId, MapId, Orders, Strategy }
 import ./partition { Partition }
 import ./seeds
