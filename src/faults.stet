@@ -58,8 +58,8 @@ pub fn Faults.never_restarts(self, computer: ComputerId, tick: Int) -> Bool {
   }
 }
 
-// Where splits overlap in time, any one of them is enough to keep two computers apart. This
-// searches them as they were written, so it's for claims and tests, and a run asks its `Partition`.
+// Where splits overlap in time, any one of them is enough to keep two computers apart. This is the
+// plain definition, for claims and tests. A run asks its `Partition`, which is checked against it.
 pub fn Faults.separates(self, a: ComputerId, b: ComputerId, tick: Int) -> Bool {
   @splits.any(split => split.separates(a, b, tick))
 }

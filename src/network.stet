@@ -3,9 +3,10 @@ import bitset { BitSet }
 import random
 import sorted { SortedMap }
 import ./computer { Report }
+import ./faults { Faults }
 import ./map_sets { is_subset }
 import ./ordering { ComputerId }
-import ./partition { Partition, are_apart }
+import ./partition { Partition }
 import ./seeds
 
 pub type Delay = Int where 1 <= it <= 1 << 56  // Any Tick but 0.
@@ -43,22 +44,23 @@ pub fn Network.new(computers: Size, links: Links, seed: Int) -> Network {
   Network { computers, links, rng: seeds.generator(seed, :network) }
 }
 
-// Sends a report to each other computer that isn't cut off from its sender.
-pub fn Network.broadcast(edit self, take report: Report, partition: Partition, now: Int) {
-  proved require report.sent_at == now and partition.tick == now
+// Sends a report to each other computer that isn't cut off from its sender. It leaves in the tick
+// that it bears.
+pub fn Network.broadcast(edit self, take report: Report, partition: Partition) {
   claim every maps: BitSet {
     if (old self).carries_only(maps) and is_subset((old report).finished, maps) {
       @carries_only(maps)
     }
   }
 
-  claim if (old self).is_clear_before(now + 1) { @is_clear_before(now + 1) }
+  spec next = (old report).sent_at + 1
+  claim if (old self).is_clear_before(next) { @is_clear_before(next) }
 
   sent = Frozen.of(report)
   for to in 0..@computers {
     if to == sent.from or partition.separates(sent.from, to) { continue }
     if @rng.below(100) < @links.loss { continue }
-    arrival = now + 1 + @rng.below(@links.max_delay)
+    arrival = sent.sent_at + 1 + @rng.below(@links.max_delay)
     @in_flight.get_or_insert(arrival, []).push(Envelope { to, report: sent })
   }
 }
@@ -66,16 +68,19 @@ pub fn Network.broadcast(edit self, take report: Report, partition: Partition, n
 // Removes and returns the messages that arrive in this tick. A split that began while one was on
 // its way still stops it.
 pub fn Network.deliver(edit self, partition: Partition, now: Int) -> List<Envelope> {
-  proved require partition.tick == now
   claim every maps: BitSet {
     if (old self).carries_only(maps) {
       @carries_only(maps) and every envelope in result { is_subset(envelope.report.finished, maps) }
     }
   }
 
-  claim every envelope in (old self).due_at(now) {
-    are_apart(partition.splits, envelope.report.from, envelope.to, now)
-      or any arrived in result { identical(arrived, envelope) }
+  claim every faults: Faults {
+    if partition.matches(faults, now) {
+      every envelope in (old self).due_at(now) {
+        faults.separates(envelope.report.from, envelope.to, now)
+          or any arrived in result { identical(arrived, envelope) }
+      }
+    }
   }
 
   claim if (old self).is_clear_before(now) { @is_clear_before(now + 1) }

@@ -1,9 +1,15 @@
 import bitset { BitSet }
 import ./helpers { faults_of }
 
+fn partition_at(tick: Int, faults: Faults, computers: Size) -> Partition {
+  var partition = Partition.new(faults, computers)
+  partition.move(faults, from: 0, to: tick)
+  partition
+}
+
 // Has computer 0 broadcast at tick 10, and returns each (tick, receiver) that follows.
 fn deliveries(computers: Size, links: Links, splits: [Str] = []) -> List<(Int, ComputerId)> {
-  var partition = Partition.new(faults_of(splits: splits).splits, computers)
+  faults = faults_of(splits: splits)
   var network = Network.new(computers, links, 1), arrived = List<(Int, ComputerId)>()
   report = Report {
     from: 0,
@@ -13,10 +19,9 @@ fn deliveries(computers: Size, links: Links, splits: [Str] = []) -> List<(Int, C
     activity: :idle,
   }
 
-  partition.move_to(10)
-  network.broadcast(report, partition, 10)
+  network.broadcast(report, partition_at(10, faults, computers))
   while network.next_arrival() is some(tick) {
-    partition.move_to(tick)
+    partition = partition_at(tick, faults, computers)
     for envelope in network.deliver(partition, tick) { arrived.push((tick, envelope.to)) }
   }
 

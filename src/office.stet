@@ -56,7 +56,7 @@ type Office {
   now: Int = 0,
 }
   claim every desk in @desks { desk.computer.orders.maps == @maps }
-  claim @partition.splits == @faults.splits
+  claim @partition.matches(@faults, @now)
   claim every method {
     @faults == old @faults and @drive == old @drive and @render_ticks == old @render_ticks
   }
@@ -150,7 +150,7 @@ fn Office.new(scenario: Scenario, strategy: Strategy) -> Office {
   Office {
     maps: scenario.maps,
     faults: scenario.faults,
-    partition: Partition.new(scenario.faults.splits, scenario.computers),
+    partition: Partition.new(scenario.faults, scenario.computers),
     drive: scenario.drive,
     render_ticks: render_ticks_of(scenario),
     desks: List.filled_by(scenario.computers, id => Desk { computer: Computer.new(id, orders) }),
@@ -167,6 +167,7 @@ fn Office.is_over(self) -> Bool {
 // Plays one tick, and returns true if it was quiet: all that are up have stopped, and sent nothing.
 fn Office.step(edit self) -> Bool {
   claim @network.is_clear_before(@now + 1)
+  claim before Network.broadcast(_, report, _) { report.sent_at == old @now }
 
   // Ticks are never skipped while a computer is working, even if it's silent.
   claim if result {
@@ -186,7 +187,6 @@ fn Office.step(edit self) -> Bool {
   }
 
   spec before = self
-  @partition.move_to(@now)
   for id in 0..@desks.size {
     invariant every done in 0..id { @desks[done].is_down == @faults.is_down(done, @now) }
 
@@ -220,7 +220,7 @@ fn Office.step(edit self) -> Bool {
     @decide(id)
     if @desks[id].computer.activity is not :stopped { is_quiet = false }  // It may work in silence.
     report = @desks[id].computer.report(@now) else continue
-    @network.broadcast(report, @partition, @now)
+    @network.broadcast(report, @partition)
     is_quiet = false
   }
 
@@ -278,6 +278,7 @@ fn Office.advance_clock(edit self, is_quiet: Bool) {
     if skipped > 0 and not desk.is_down { desk.computer.pass_time(skipped) }
   }
 
+  @partition.move(@faults, from: @now, to: next)
   @now = next
 }
 
@@ -329,7 +330,7 @@ fn Office.receive(edit self, envelope: Envelope) {
 
 // Finishes a render whose time is up, and then saves all that the computer holds, if it can.
 fn Office.finish_and_save(edit self, id: ComputerId) {
-  proved require not @faults.is_down(id, @now) and @partition.tick == @now
+  proved require not @faults.is_down(id, @now)
 
   // A computer that reaches the drive is left holding nothing.
   claim if is_in_reach(@faults, @drive, id, @now) {

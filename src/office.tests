@@ -75,6 +75,12 @@ test "a large healthy office duplicates nothing, even with more computers than m
 data Delivery { tick: Int, to: ComputerId, records: List<MapId> }
 data History { events: List<Event>, deliveries: List<Delivery> }
 
+// Moves to the very next tick, without `advance_clock`, which these tests check.
+fn Office.go_to_next_tick(edit self) {
+  @partition.move(@faults, from: @now, to: @now + 1)
+  @now += 1
+}
+
 // Runs a scenario as `run` does, but skips no quiet tick, and watches the network. Which messages
 // get through is worked out here, and not taken from the office.
 fn play_every_tick(scenario: Scenario, strategy: Strategy) -> History {
@@ -91,7 +97,7 @@ fn play_every_tick(scenario: Scenario, strategy: Strategy) -> History {
 
     _ = office.step()
     if office.is_over() { return History { events: office.events, deliveries } }
-    office.now += 1
+    office.go_to_next_tick()
   }
 }
 
@@ -263,7 +269,7 @@ test "skipping the quiet ticks leaves each computer as playing them all would" {
     skipping.advance_clock(is_quiet)
     while playing.now < skipping.now {
       _ = playing.step()
-      playing.now += 1
+      playing.go_to_next_tick()
     }
 
     expect skipping.desks == playing.desks

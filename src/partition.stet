@@ -1,78 +1,79 @@
-// Who can reach whom in the current tick. Every message asks, so the answer is worked out only when
-// a split begins or ends, and then costs the same however the splits were written.
-import ./faults { Split }
+// Who can reach whom in one tick. Every message asks, so the answer is worked out only when a split
+// begins or ends, and then costs the same however the splits were written.
+import ./faults { Faults }
 import ./ordering { ComputerId }
 
+// It keeps neither the faults nor the tick. Its owner has those, and claims that it `matches` them.
 pub type Partition {
-  pub readonly splits: List<Split>,
-  pub readonly tick: Int,
   sides: List<List<Int>>,    // Each computer's side, by split and then by id.
   lowest: List<ComputerId>,  // The lowest id that each computer can reach, which may be its own.
 }
-  claim are_sides_of(@sides, @splits, @lowest.size)
 
-  // Two computers are in different parts exactly when a split separates them.
-  claim are_parts_of(@lowest, @splits, @tick)
-
-pub spec fn are_apart(splits: [Split], a: ComputerId, b: ComputerId, tick: Int) -> Bool {
-  any split in splits { split.separates(a, b, tick) }
+// Two computers are in different parts exactly when a split separates them in this tick.
+pub spec fn Partition.matches(self, faults: Faults, tick: Int) -> Bool {
+  are_sides_of(@sides, faults, @lowest.size) and are_parts_of(@lowest, faults, tick)
 }
 
-spec fn are_sides_of(sides: [List<Int>], splits: [Split], computers: Int) -> Bool {
-  sides.size == splits.size and every at, split in splits {
+spec fn are_sides_of(sides: [List<Int>], faults: Faults, computers: Int) -> Bool {
+  sides.size == faults.splits.size and every at, split in faults.splits {
     sides[at].size == computers
       and every id in 0..computers { sides[at][id] == split.sides.side_of(id) }
   }
 }
 
-spec fn are_parts_of(lowest: [ComputerId], splits: [Split], tick: Int) -> Bool {
+spec fn are_parts_of(lowest: [ComputerId], faults: Faults, tick: Int) -> Bool {
   every a in 0..lowest.size {
-    every b in 0..lowest.size { (lowest[a] != lowest[b]) == are_apart(splits, a, b, tick) }
+    every b in 0..lowest.size { (lowest[a] != lowest[b]) == faults.separates(a, b, tick) }
   }
 }
 
 // Returns the partition of tick 0.
-pub fn Partition.new(splits: [Split], computers: Size) -> Partition {
-  claim result.splits == splits and result.tick == 0
+pub fn Partition.new(faults: Faults, computers: Size) -> Partition {
+  claim result.matches(faults, 0)
 
-  sides = splits.map(split => List.filled_by(computers, id => split.sides.side_of(id)))
-  Partition { splits, tick: 0, lowest: lowest_in_reach(splits, sides, computers, 0), sides }
+  sides = faults.splits.map(split => List.filled_by(computers, id => split.sides.side_of(id)))
+  Partition { lowest: lowest_in_reach(faults, sides, computers, 0), sides }
 }
 
-pub fn Partition.move_to(edit self, tick: Int) {
-  claim @splits == old @splits and @tick == tick
+// Turns the partition of one tick into that of another.
+pub fn Partition.move(edit self, faults: Faults, from: Int, to: Int) {
+  proved require @matches(faults, from)
+  claim @matches(faults, to)
 
-  if @splits.any(split => split.span.has(tick) != split.span.has(@tick)) {
-    @lowest = lowest_in_reach(@splits, @sides, @lowest.size, tick)
+  if faults.splits.any(split => split.span.has(from) != split.span.has(to)) {
+    @lowest = lowest_in_reach(faults, @sides, @lowest.size, to)
   }
-
-  @tick = tick
 }
 
 pub fn Partition.separates(self, a: ComputerId, b: ComputerId) -> Bool {
-  claim result == are_apart(@splits, a, b, @tick)
+  claim every faults: Faults {
+    every tick: Int {
+      if @matches(faults, tick) { result == faults.separates(a, b, tick) }
+    }
+  }
 
   @lowest[a] != @lowest[b]
 }
 
 fn lowest_in_reach(
-  splits: [Split],
+  faults: Faults,
   sides: [List<Int>],
   computers: Size,
   tick: Int,
 ) -> List<ComputerId> {
-  proved require are_sides_of(sides, splits, computers)
-  claim result.size == computers and are_parts_of(result, splits, tick)
+  proved require are_sides_of(sides, faults, computers)
+  claim result.size == computers and are_parts_of(result, faults, tick)
 
+  splits = faults.splits
   in_force = List.filled_by(splits.size, at => at).filter(at => splits[at].span.has(tick))
   var lowest = List<ComputerId>()
   for id in 0..computers {
     invariant lowest.size == id
-      and every done in 0..id { is_lowest_in_reach(lowest[done], splits, done, tick) }
+      and every done in 0..id { is_lowest_in_reach(lowest[done], faults, done, tick) }
 
     var other = 0
     while in_force.any(at => sides[at][other] != sides[at][id]) {
-      invariant other <= id and every lower in 0..other { are_apart(splits, lower, id, tick) }
+      invariant other <= id and every lower in 0..other { faults.separates(lower, id, tick) }
 
       other += 1
     }
@@ -80,11 +81,31 @@ fn lowest_in_reach(
     lowest.push(other)
   }
 
+  prove every a in 0..computers {
+    every b in 0..computers { (lowest[a] != lowest[b]) == faults.separates(a, b, tick) }
+  } by {
+    lowest_tells_parts_apart(faults, tick, a, lowest[a], b, lowest[b])
+  }
+
   lowest
 }
 
-spec fn is_lowest_in_reach(lowest: Int, splits: [Split], id: ComputerId, tick: Int) -> Bool {
+spec fn is_lowest_in_reach(lowest: Int, faults: Faults, id: ComputerId, tick: Int) -> Bool {
   0 <= lowest <= id
-    and not are_apart(splits, lowest, id, tick)
-    and every lower in 0..lowest { are_apart(splits, lower, id, tick) }
+    and not faults.separates(lowest, id, tick)
+    and every lower in 0..lowest { faults.separates(lower, id, tick) }
+}
+
+// Two computers that reach each other reach the same others, and so the same lowest one.
+proof fn lowest_tells_parts_apart(
+  faults: Faults,
+  tick: Int,
+  a: ComputerId,
+  lowest_of_a: ComputerId,
+  b: ComputerId,
+  lowest_of_b: ComputerId,
+) {
+  require is_lowest_in_reach(lowest_of_a, faults, a, tick)
+  require is_lowest_in_reach(lowest_of_b, faults, b, tick)
+  claim (lowest_of_a != lowest_of_b) == faults.separates(a, b, tick)
 }
