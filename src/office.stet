@@ -190,7 +190,7 @@ fn Office.step(edit self) -> Bool {
   for id in 0..@desks.size {
     invariant every done in 0..id { @desks[done].is_down == @faults.is_down(done, @now) }
 
-    @apply_crashes(id)
+    @crash_or_restart(id)
   }
 
   arriving = @network.deliver(@partition, @now)
@@ -298,24 +298,35 @@ fn Office.next_disturbance(self) -> Int {
   min(change, @network.next_arrival() else change)
 }
 
-fn Office.apply_crashes(edit self, id: ComputerId) {
+fn Office.crash_or_restart(edit self, id: ComputerId) {
   is_down = @faults.is_down(id, @now)
   if is_down == @desks[id].is_down { return }
-  @desks[id].is_down = is_down
-  @log(id, if is_down { :crashed } else { :restarted })
-  if not is_down {
-    @desks[id].computer.restart()
-    return
-  }
+  if is_down { @crash(id) } else { @restart(id) }
+}
 
-  activity = @desks[id].computer.activity
-  if not @desks[id].computer.held.is_empty() and @faults.never_restarts(id, @now) {
-    @log_waste(id, @desks[id].computer.unsaved(), activity, :lost)
-  } else if activity is :rendering(map) {
-    @log_waste(id, [map], activity, :lost)
-  }
-
+fn Office.crash(edit self, id: ComputerId) {
+  @desks[id].is_down = true
+  @log(id, :crashed)
+  @log_waste(id, @lost_in_crash(id), @desks[id].computer.activity, :lost)
   @desks[id].computer.crash()
+}
+
+// Returns the maps whose work is lost if the computer crashes now, in order.
+fn Office.lost_in_crash(self, id: ComputerId) -> List<MapId> {
+  computer = @desks[id].computer
+
+  // Held maps are on its disk, so they're lost only if it will never be back to save them. Finding
+  // that out searches the crashes, which is needless if it holds nothing.
+  if not computer.held.is_empty() and @faults.never_restarts(id, @now) { return computer.unsaved() }
+
+  // A render in progress is only in memory, so any crash loses it.
+  if computer.activity is :rendering(map) { [map] } else { [] }
+}
+
+fn Office.restart(edit self, id: ComputerId) {
+  @desks[id].is_down = false
+  @log(id, :restarted)
+  @desks[id].computer.restart()
 }
 
 fn Office.receive(edit self, envelope: Envelope) {
