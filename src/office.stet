@@ -167,7 +167,6 @@ fn Office.is_over(self) -> Bool {
 // Plays one tick, and returns true if it was quiet: all that are up have stopped, and sent nothing.
 fn Office.step(edit self) -> Bool {
   claim @network.is_clear_before(@now + 1)
-  claim before Network.broadcast(_, report, _) { report.sent_at == old @now }
 
   // Ticks are never skipped while a computer is working, even if it's silent.
   claim if result {
@@ -180,18 +179,61 @@ fn Office.step(edit self) -> Bool {
   // A computer has the records of every message that reached it in this tick, and starts none of
   // those maps.
   claim @has_taken_in((old @network).due_at(@now))
-  claim every at, event in @events {
-    if at >= (old @events).size and event.action is :started(pick) {
-      @desks.get(event.computer) is some(desk) and not desk.computer.finished.has(pick.map)
-    }
-  }
+  claim @starts_nothing_finished((old @events).size)
 
-  spec before = self
+  // Each report bears the tick in which it's sent.
+  claim before Network.broadcast(_, report, _) { report.sent_at == old @now }
+
+  @apply_crashes_and_restarts()
+  @deliver_reports()
+  has_sent = @take_turns()
+  not has_sent and not @is_anybody_working()
+}
+
+// A silent computer works without sending anything.
+fn Office.is_anybody_working(self) -> Bool {
+  @desks.any(desk => not desk.is_down and desk.computer.activity is not :stopped)
+}
+
+fn Office.apply_crashes_and_restarts(edit self) {
+  claim @knows_who_is_down() and @keeps_records_of(old self) and @starts_nothing_since(old @events)
+
   for id in 0..@desks.size {
-    invariant every done in 0..id { @desks[done].is_down == @faults.is_down(done, @now) }
-
-    @crash_or_restart(id)
+    is_down = @faults.is_down(id, @now)
+    if is_down == @desks[id].is_down { continue }
+    if is_down { @crash(id) } else { @restart(id) }
   }
+}
+
+fn Office.crash(edit self, id: ComputerId) {
+  @desks[id].is_down = true
+  @log(id, :crashed)
+  @log_waste(id, @lost_in_crash(id), @desks[id].computer.activity, :lost)
+  @desks[id].computer.crash()
+}
+
+// Returns the maps whose work is lost if the computer crashes now, in order.
+fn Office.lost_in_crash(self, id: ComputerId) -> List<MapId> {
+  computer = @desks[id].computer
+
+  // Held maps are on its disk, so they're lost only if it will never be back to save them. Finding
+  // that out searches the crashes, which is needless if it holds nothing.
+  if not computer.held.is_empty() and @faults.never_restarts(id, @now) { return computer.unsaved() }
+
+  // A render in progress is only in memory, so any crash loses it.
+  if computer.activity is :rendering(map) { [map] } else { [] }
+}
+
+fn Office.restart(edit self, id: ComputerId) {
+  @desks[id].is_down = false
+  @log(id, :restarted)
+  @desks[id].computer.restart()
+}
+
+fn Office.deliver_reports(edit self) {
+  proved require @knows_who_is_down()
+  claim @knows_who_is_down() and @keeps_records_of(old self) and @starts_nothing_since(old @events)
+  claim @has_taken_in((old @network).due_at(@now)) and @network.is_clear_before(@now + 1)
 
   arriving = @network.deliver(@partition, @now)
   for at, envelope in arriving {
@@ -199,18 +241,29 @@ fn Office.step(edit self) -> Bool {
 
     @receive(envelope)
   }
+}
 
-  var is_quiet = true
+fn Office.receive(edit self, envelope: Envelope) {
+  proved require is_subset(envelope.report.finished, @saved)
+
+  edit desk = @desks[envelope.to]
+  if desk.is_down { return }
+  before = desk.computer.activity
+  dropped = desk.computer.hear(envelope.report)
+  @log_waste(envelope.to, dropped, before, :dropped)
+}
+
+// Gives a turn to each computer that's up, in order of id. Returns true if any sent a report.
+fn Office.take_turns(edit self) -> Bool {
+  proved require @knows_who_is_down() and @network.is_clear_before(@now + 1)
+  claim @keeps_records_of(old self) and @network.is_clear_before(@now + 1)
+  claim (old @events).is_prefix_of(@events) and @starts_nothing_finished((old @events).size)
+
+  var has_sent = false
   for id in 0..@desks.size {
-    // The prover can find these by itself, but only by a long search.
-    invariant @network.is_clear_before(@now + 1)
-      and @keeps_records_of(before)
-      and @knows_who_is_down()
-      and @has_taken_in(before.network.due_at(@now))
-
     // A computer learns nothing more in this tick once it has decided, so its start stays sound.
     invariant every at, event in @events {
-      if at >= before.events.size and event.action is :started(pick) {
+      if at >= (old @events).size and event.action is :started(pick) {
         event.computer < id and not @desks[event.computer].computer.finished.has(pick.map)
       }
     }
@@ -218,48 +271,92 @@ fn Office.step(edit self) -> Bool {
     if @desks[id].is_down { continue }
     @finish_and_save(id)
     @decide(id)
-    if @desks[id].computer.activity is not :stopped { is_quiet = false }  // It may work in silence.
-    report = @desks[id].computer.report(@now) else continue
-    @network.broadcast(report, @partition)
-    is_quiet = false
+    if @send_report(id) { has_sent = true }
   }
 
-  is_quiet
+  has_sent
 }
 
-spec fn no_starts_from(events: [Event], first: Int) -> Bool {
-  every at, event in events { at < first or event.action is not :started(_) }
+// Finishes a render whose time is up, and then saves all that the computer holds, if it can.
+fn Office.finish_and_save(edit self, id: ComputerId) {
+  proved require not @faults.is_down(id, @now)
+
+  // A computer that reaches the drive is left holding nothing.
+  claim if is_in_reach(@faults, @drive, id, @now) {
+    every map: Int { not @desks[id].computer.held.has(map) }
+  }
+
+  claim @differs_only_at(id, old self)
+  claim is_subset((old @desks)[id].computer.finished, @desks[id].computer.finished)
+  claim @starts_nothing_since(old @events)
+
+  can_save = @can_save(id)
+  if @desks[id].computer.activity is :rendering(map)
+      and @now - @desks[id].started_at >= @render_ticks[map] {
+    @desks[id].computer.finish_render(map)
+    if not can_save { @log(id, :held(map)) }
+  }
+
+  if can_save and not @desks[id].computer.held.is_empty() { @save_held(id) }
 }
 
-spec fn Office.knows_who_is_down(self) -> Bool {
-  every id in 0..@desks.size { @desks[id].is_down == @faults.is_down(id, @now) }
+// With no shared drive, a computer that's up can always save.
+fn Office.can_save(self, id: ComputerId) -> Bool {
+  beside = @drive else return true
+  not @partition.separates(id, beside)
 }
 
-spec fn Office.keeps_records_of(self, before: Office) -> Bool {
-  @desks.size == before.desks.size and every id in 0..@desks.size {
-    is_subset(before.desks[id].computer.finished, @desks[id].computer.finished)
-      and if @faults.is_down(id, @now) {
-        is_subset(@desks[id].computer.finished, before.desks[id].computer.finished)
-      }
+fn Office.save_held(edit self, id: ComputerId) {
+  proved require is_in_reach(@faults, @drive, id, @now)
+
+  // The maps that gain a result are exactly those that the computer held.
+  claim every map: Int {
+    @saved.has(map) == ((old @saved).has(map) or (old @desks)[id].computer.held.has(map))
+  }
+
+  claim @starts_nothing_since(old @events)
+
+  spec before = self
+  held = @desks[id].computer.held.list()
+  for at, map in held {
+    invariant every other: Int {
+      @saved.has(other) == (before.saved.has(other) or any done in held[..at] { done == other })
+    }
+
+    @log(id, :ended(map, @render_ticks[map], if @saved.has(map) { :saved_again } else { :saved }))
+    @saved.add(map)
+  }
+
+  @desks[id].computer.record_saved()
+}
+
+fn Office.decide(edit self, id: ComputerId) {
+  claim @differs_only_at(id, old self)
+  claim identical(@desks[id].computer.finished, (old @desks)[id].computer.finished)
+  claim (old @events).is_prefix_of(@events) and every at, event in @events {
+    if at >= (old @events).size and event.action is :started(pick) {
+      event.computer == id and not @desks[id].computer.finished.has(pick.map)
+    }
+  }
+
+  match @desks[id].computer.tick() {
+    :carry_on => {}
+    :start(pick) => {
+      @desks[id].started_at = @now
+      @log(id, :started(pick))
+    }
+    :stop => @log(id, :stopped)
   }
 }
 
-// No other desk has changed, and this one hasn't gone down or come back.
-spec fn Office.differs_only_at(self, id: Int, before: Office) -> Bool {
-  @desks.size == before.desks.size and every other in 0..@desks.size {
-    @desks[other].is_down == before.desks[other].is_down
-      and (other == id or identical(@desks[other], before.desks[other]))
-  }
-}
+// Returns false if the computer has nothing to send.
+fn Office.send_report(edit self, id: ComputerId) -> Bool {
+  proved require @network.is_clear_before(@now + 1)
+  claim @network.is_clear_before(@now + 1)
 
-// The receiver of each message has its records, unless it's down or cut off from the sender.
-spec fn Office.has_taken_in(self, envelopes: [Envelope]) -> Bool {
-  every envelope in envelopes {
-    @faults.is_down(envelope.to, @now)
-      or @faults.separates(envelope.report.from, envelope.to, @now)
-      or envelope.to < @desks.size
-        and is_subset(envelope.report.finished, @desks[envelope.to].computer.finished)
-  }
+  report = @desks[id].computer.report(@now) else return false
+  @network.broadcast(report, @partition)
+  true
 }
 
 // Moves on to the next tick that has to be played.
@@ -298,119 +395,6 @@ fn Office.next_disturbance(self) -> Int {
   min(change, @network.next_arrival() else change)
 }
 
-fn Office.crash_or_restart(edit self, id: ComputerId) {
-  is_down = @faults.is_down(id, @now)
-  if is_down == @desks[id].is_down { return }
-  if is_down { @crash(id) } else { @restart(id) }
-}
-
-fn Office.crash(edit self, id: ComputerId) {
-  @desks[id].is_down = true
-  @log(id, :crashed)
-  @log_waste(id, @lost_in_crash(id), @desks[id].computer.activity, :lost)
-  @desks[id].computer.crash()
-}
-
-// Returns the maps whose work is lost if the computer crashes now, in order.
-fn Office.lost_in_crash(self, id: ComputerId) -> List<MapId> {
-  computer = @desks[id].computer
-
-  // Held maps are on its disk, so they're lost only if it will never be back to save them. Finding
-  // that out searches the crashes, which is needless if it holds nothing.
-  if not computer.held.is_empty() and @faults.never_restarts(id, @now) { return computer.unsaved() }
-
-  // A render in progress is only in memory, so any crash loses it.
-  if computer.activity is :rendering(map) { [map] } else { [] }
-}
-
-fn Office.restart(edit self, id: ComputerId) {
-  @desks[id].is_down = false
-  @log(id, :restarted)
-  @desks[id].computer.restart()
-}
-
-fn Office.receive(edit self, envelope: Envelope) {
-  proved require is_subset(envelope.report.finished, @saved)
-
-  edit desk = @desks[envelope.to]
-  if desk.is_down { return }
-  before = desk.computer.activity
-  dropped = desk.computer.hear(envelope.report)
-  @log_waste(envelope.to, dropped, before, :dropped)
-}
-
-// Finishes a render whose time is up, and then saves all that the computer holds, if it can.
-fn Office.finish_and_save(edit self, id: ComputerId) {
-  proved require not @faults.is_down(id, @now)
-
-  // A computer that reaches the drive is left holding nothing.
-  claim if is_in_reach(@faults, @drive, id, @now) {
-    every map: Int { not @desks[id].computer.held.has(map) }
-  }
-
-  claim @differs_only_at(id, old self)
-  claim is_subset((old @desks)[id].computer.finished, @desks[id].computer.finished)
-  claim (old @events).is_prefix_of(@events) and no_starts_from(@events, (old @events).size)
-
-  can_save = @can_save(id)
-  if @desks[id].computer.activity is :rendering(map)
-      and @now - @desks[id].started_at >= @render_ticks[map] {
-    @desks[id].computer.finish_render(map)
-    if not can_save { @log(id, :held(map)) }
-  }
-
-  if can_save and not @desks[id].computer.held.is_empty() { @save_held(id) }
-}
-
-// With no shared drive, a computer that's up can always save.
-fn Office.can_save(self, id: ComputerId) -> Bool {
-  beside = @drive else return true
-  not @partition.separates(id, beside)
-}
-
-fn Office.save_held(edit self, id: ComputerId) {
-  proved require is_in_reach(@faults, @drive, id, @now)
-
-  // The maps that gain a result are exactly those that the computer held.
-  claim every map: Int {
-    @saved.has(map) == ((old @saved).has(map) or (old @desks)[id].computer.held.has(map))
-  }
-
-  claim (old @events).is_prefix_of(@events) and no_starts_from(@events, (old @events).size)
-
-  spec before = self
-  held = @desks[id].computer.held.list()
-  for at, map in held {
-    invariant every other: Int {
-      @saved.has(other) == (before.saved.has(other) or any done in held[..at] { done == other })
-    }
-
-    @log(id, :ended(map, @render_ticks[map], if @saved.has(map) { :saved_again } else { :saved }))
-    @saved.add(map)
-  }
-
-  @desks[id].computer.record_saved()
-}
-
-fn Office.decide(edit self, id: ComputerId) {
-  claim @differs_only_at(id, old self)
-  claim identical(@desks[id].computer.finished, (old @desks)[id].computer.finished)
-  claim (old @events).is_prefix_of(@events) and every at, event in @events {
-    if at >= (old @events).size and event.action is :started(pick) {
-      event.computer == id and not @desks[id].computer.finished.has(pick.map)
-    }
-  }
-
-  match @desks[id].computer.tick() {
-    :carry_on => {}
-    :start(pick) => {
-      @desks[id].started_at = @now
-      @log(id, :started(pick))
-    }
-    :stop => @log(id, :stopped)
-  }
-}
-
 // Logs work that will never be saved, given what the computer was doing. A held map has had all its
 // ticks, and a render in progress has had only those so far.
 fn Office.log_waste(
@@ -421,7 +405,7 @@ fn Office.log_waste(
   outcome: Outcome,
 ) {
   proved require outcome is :dropped | :lost
-  claim (old @events).is_prefix_of(@events) and no_starts_from(@events, (old @events).size)
+  claim @starts_nothing_since(old @events)
 
   for map in maps {
     ticks = if activity == :rendering(map) {
@@ -446,4 +430,50 @@ fn Office.log(edit self, id: ComputerId, action: Action) {
   claim @events == old @events + [Event { tick: @now, computer: id, action }]
 
   @events.push(Event { tick: @now, computer: id, action })
+}
+
+// The log has only grown, and not by a start.
+spec fn Office.starts_nothing_since(self, before: [Event]) -> Bool {
+  before.is_prefix_of(@events)
+    and every at, event in @events { at < before.size or event.action is not :started(_) }
+}
+
+// From this place in the log on, no computer starts a map that it now has a record of.
+spec fn Office.starts_nothing_finished(self, first: Int) -> Bool {
+  every at, event in @events {
+    if at >= first and event.action is :started(pick) {
+      @desks.get(event.computer) is some(desk) and not desk.computer.finished.has(pick.map)
+    }
+  }
+}
+
+spec fn Office.knows_who_is_down(self) -> Bool {
+  every id in 0..@desks.size { @desks[id].is_down == @faults.is_down(id, @now) }
+}
+
+spec fn Office.keeps_records_of(self, before: Office) -> Bool {
+  @desks.size == before.desks.size and every id in 0..@desks.size {
+    is_subset(before.desks[id].computer.finished, @desks[id].computer.finished)
+      and if @faults.is_down(id, @now) {
+        is_subset(@desks[id].computer.finished, before.desks[id].computer.finished)
+      }
+  }
+}
+
+// No other desk has changed, and this one hasn't gone down or come back.
+spec fn Office.differs_only_at(self, id: Int, before: Office) -> Bool {
+  @desks.size == before.desks.size and every other in 0..@desks.size {
+    @desks[other].is_down == before.desks[other].is_down
+      and (other == id or identical(@desks[other], before.desks[other]))
+  }
+}
+
+// The receiver of each message has its records, unless it's down or cut off from the sender.
+spec fn Office.has_taken_in(self, envelopes: [Envelope]) -> Bool {
+  every envelope in envelopes {
+    @faults.is_down(envelope.to, @now)
+      or @faults.separates(envelope.report.from, envelope.to, @now)
+      or envelope.to < @desks.size
+        and is_subset(envelope.report.finished, @desks[envelope.to].computer.finished)
+  }
 }
