@@ -1,5 +1,8 @@
+// What the tests share, for writing out or drawing their faults, assignments and scenarios.
 import ./assignments { Assignment }
 import ./faults { Crash, Faults, Span, Split }
+import ./network { Links }
+import ./office { Scenario }
 
 // Reads faults in the notation of the command line.
 pub fn faults_of(crashes: [Str] = [], splits: [Str] = []) -> Faults {
@@ -61,7 +64,7 @@ pub fn faults_from(mishaps: [Mishap], computers: Size) -> Faults {
 }
 
 // Gives an end to each split that has none, since such a split is refused if there's a drive.
-pub fn healed(mishaps: [Mishap]) -> List<Mishap> {
+fn healed(mishaps: [Mishap]) -> List<Mishap> {
   mishaps.map(mishap => {
     if mishap.kind is :crash(_) {
       mishap
@@ -69,4 +72,35 @@ pub fn healed(mishaps: [Mishap]) -> List<Mishap> {
       Mishap { ..mishap, length: mishap.length else 255 }
     }
   })
+}
+
+// A drawn `Links` often has a delay so long that nothing arrives, so a test may draw this too.
+pub type ShortDelay = Int where 1 <= it <= 12
+
+// What every drawn scenario has. Stet gives each test the same amount of work, so plain runs,
+// drives and assignments have tests of their own. Merging those would try each less often.
+pub data Sketch {
+  maps: FewMaps,
+  computers: FewComputers,
+  mishaps: List<Mishap>,
+  links: Links,
+  seed: Int,
+}
+
+// Returns a scenario that the command would accept. A `delay` takes the place of the sketch's own.
+pub fn Sketch.scenario(
+  self,
+  drive: u8? = none,
+  wishes: [Wish] = [],
+  delay: ShortDelay? = none,
+) -> Scenario {
+  Scenario {
+    maps: @maps,
+    computers: @computers,
+    faults: faults_from(if drive is none { @mishaps } else { healed(@mishaps) }, @computers),
+    links: Links { ..@links, max_delay: delay else @links.max_delay },
+    seed: @seed,
+    drive: drive.map(who => Size(who % @computers)),
+    assignments: assignments_from(wishes, @maps, @computers),
+  }
 }

@@ -4,11 +4,8 @@
 import random
 import ./computer { Activity, Pick }
 import ./faults { Span }
-import ./helpers {
-  FewComputers, FewMaps, Mishap, Wish, assignments_from, assignments_of, faults_from, faults_of,
-  healed,
-}
-import ./network { Links, Percent }
+import ./helpers { ShortDelay, Sketch, Wish, assignments_of, faults_of }
+import ./network { Links }
 import ./office { Action, Event, Outcome, Scenario }
 import ./ordering { ComputerId, MapId, Orders, Strategy }
 import ./tally { Tally }
@@ -285,22 +282,31 @@ fn expect_same_as_model(scenario: Scenario, strategy: Strategy) {
   expect tally.stopped == model.machines.count(machine => machine.activity is :stopped)
 }
 
-// A drawn `Links` often has a delay so long that nothing arrives, so this draws a short one too.
 test "any run is the same as the plain model's" (
   strategy: Strategy,
-  maps: FewMaps,
-  computers: FewComputers,
-  mishaps: List<Mishap>,
-  links: Links,
-  short_delay: u8?,
-  seed: Int,
+  sketch: Sketch,
+  delay: ShortDelay?,
 ) {
-  max_delay = if short_delay is some(ticks) { 1 + Int(ticks) % 12 } else { links.max_delay }
-  faults = faults_from(mishaps, computers)
-  expect_same_as_model(
-    Scenario { maps, computers, faults, links: Links { ..links, max_delay }, seed },
-    strategy,
-  )
+  expect_same_as_model(sketch.scenario(delay: delay), strategy)
+}
+
+test "any run with a drive is the same as the plain model's" (
+  strategy: Strategy,
+  sketch: Sketch,
+  drive: u8,
+  delay: ShortDelay?,
+) {
+  expect_same_as_model(sketch.scenario(drive, delay: delay), strategy)
+}
+
+test "any run with assignments is the same as the plain model's" (
+  strategy: Strategy,
+  sketch: Sketch,
+  drive: u8?,
+  wishes: List<Wish>,
+  delay: ShortDelay,
+) {
+  expect_same_as_model(sketch.scenario(drive, wishes, delay), strategy)
 }
 
 // Every tick of a short job is tried, so faults fall on each start, save and stop. The lengths lie
@@ -333,29 +339,6 @@ test "a small job is the same as the model's, however its reports overtake each 
   expect_same_as_model(scenario, :same)
 }
 
-test "any run with a drive is the same as the plain model's" (
-  strategy: Strategy,
-  maps: FewMaps,
-  computers: FewComputers,
-  drive: u8,
-  mishaps: List<Mishap>,
-  links: Links,
-  short_delay: u8?,
-  seed: Int,
-) {
-  max_delay = if short_delay is some(ticks) { 1 + Int(ticks) % 12 } else { links.max_delay }
-  scenario = Scenario {
-    maps,
-    computers,
-    faults: faults_from(healed(mishaps), computers),
-    links: Links { ..links, max_delay },
-    seed,
-    drive: drive % computers,
-  }
-
-  expect_same_as_model(scenario, strategy)
-}
-
 // Computers 1 and 2 are cut off from the drive until tick 40, and crashes fall before, on and after
 // that tick. Those of computer 1 overlap, touch, or leave it up for a single tick.
 test "a small job with a drive is the same as the model's, whenever a holder crashes" {
@@ -378,30 +361,6 @@ test "a small job with a drive is the same as the model's, whenever a holder cra
   }
 
   expect_same_as_model(scenario, :shuffled)
-}
-
-test "any run with assignments is the same as the plain model's" (
-  strategy: Strategy,
-  maps: FewMaps,
-  computers: FewComputers,
-  wishes: List<Wish>,
-  drive: u8?,
-  mishaps: List<Mishap>,
-  loss: Percent,
-  delay: u8,
-  seed: Int,
-) {
-  scenario = Scenario {
-    maps,
-    computers,
-    faults: faults_from(if drive is none { mishaps } else { healed(mishaps) }, computers),
-    links: Links { max_delay: 1 + Int(delay) % 12, loss },
-    seed,
-    drive: drive.map(who => Size(who % computers)),
-    assignments: assignments_from(wishes, maps, computers),
-  }
-
-  expect_same_as_model(scenario, strategy)
 }
 
 // Computer 2 has a few maps or too many, and leaves and rejoins the members at each stage of them.

@@ -1,7 +1,5 @@
 import ./faults { Crash, Span }
-import ./helpers {
-  FewComputers, FewMaps, Mishap, Wish, assignments_from, faults_from, faults_of, healed,
-}
+import ./helpers { FewComputers, FewMaps, ShortDelay, Sketch, Wish, assignments_from, faults_of }
 
 fn outcomes(events: [Event], wanted: Outcome) -> Int {
   events.count(event => event.action is :ended(_, _, outcome) and outcome == wanted)
@@ -192,41 +190,43 @@ fn check_run(scenario: Scenario, strategy: Strategy) {
 
 test "whatever fails, nobody stops early and every survivor sees the job through" (
   strategy: Strategy,
-  maps: FewMaps,
-  computers: FewComputers,
-  mishaps: List<Mishap>,
-  links: Links,
-  seed: Int,
+  sketch: Sketch,
 ) {
-  scenario = Scenario { maps, computers, faults: faults_from(mishaps, computers), links, seed }
-  check_run(scenario, strategy)
+  check_run(sketch.scenario(), strategy)
+}
+
+test "however short the delay, nobody stops early and every survivor sees the job through" (
+  strategy: Strategy,
+  sketch: Sketch,
+  delay: ShortDelay?,
+) {
+  check_run(sketch.scenario(delay: delay), strategy)
 }
 
 test "with a drive too, nobody stops early and every survivor sees the job through" (
   strategy: Strategy,
-  maps: FewMaps,
-  computers: FewComputers,
+  sketch: Sketch,
   drive: u8,
-  mishaps: List<Mishap>,
-  links: Links,
-  seed: Int,
 ) {
-  faults = faults_from(healed(mishaps), computers)
-  check_run(Scenario { maps, computers, faults, links, seed, drive: drive % computers }, strategy)
+  check_run(sketch.scenario(drive), strategy)
+}
+
+test "with assignments too, nobody stops early and every survivor sees the job through" (
+  strategy: Strategy,
+  sketch: Sketch,
+  drive: u8?,
+  wishes: List<Wish>,
+) {
+  check_run(sketch.scenario(drive, wishes), strategy)
 }
 
 test "a drive that nobody is cut off from changes nothing, whatever else fails" (
   strategy: Strategy,
-  maps: FewMaps,
-  computers: FewComputers,
+  sketch: Sketch,
   drive: u8,
-  mishaps: List<Mishap>,
-  links: Links,
-  seed: Int,
 ) {
-  faults = Faults { crashes: faults_from(mishaps, computers).crashes }
-  scenario = Scenario { maps, computers, faults, links, seed }
-  expect run(Scenario { ..scenario, drive: drive % computers }, strategy) == run(scenario, strategy)
+  unsplit = Sketch { ..sketch, mishaps: sketch.mishaps.filter(mishap => mishap.kind is :crash(_)) }
+  expect run(unsplit.scenario(drive), strategy) == run(unsplit.scenario(), strategy)
 }
 
 // Computer 1 holds a map through its outage, and may come back before or after its split ends.
@@ -274,29 +274,6 @@ test "skipping the quiet ticks leaves each computer as playing them all would" {
 
     expect skipping.desks == playing.desks
   }
-}
-
-test "with assignments too, nobody stops early and every survivor sees the job through" (
-  strategy: Strategy,
-  maps: FewMaps,
-  computers: FewComputers,
-  wishes: List<Wish>,
-  drive: u8?,
-  mishaps: List<Mishap>,
-  links: Links,
-  seed: Int,
-) {
-  scenario = Scenario {
-    maps,
-    computers,
-    faults: faults_from(if drive is none { mishaps } else { healed(mishaps) }, computers),
-    links,
-    seed,
-    drive: drive.map(who => Size(who % computers)),
-    assignments: assignments_from(wishes, maps, computers),
-  }
-
-  check_run(scenario, strategy)
 }
 
 test "a healthy office renders each map once, and each computer begins with its assigned maps" (
