@@ -18,6 +18,7 @@ pub fn assignments_of(texts: [Str]) -> List<Assignment> {
 
 pub type FewMaps = Int where 0 <= it <= 70
 pub type FewComputers = Int where 1 <= it <= 6
+pub type SmallOffice = Int where 1 <= it <= 12  // For tests that are cheap enough to draw more.
 
 // An assignment, in a form that fits a job and an office of any size.
 pub data Wish { computer: u8, maps: List<u8> }

@@ -1,6 +1,7 @@
 // These tests run the real main on a simulated machine.
 import server/scenarios { CommandResult, run_command }
 import ./faults { Crash, Span }
+import ./helpers { SmallOffice }
 import ./notation { read_number }
 
 fn with_tool(scene: fn()) { scenarios.run(main, autostart: false, scene) }
@@ -1210,12 +1211,11 @@ test "random crashes reach the last maps of a large office" with scenarios {
   })
 }
 
-type TinyJob = u32 where it <= 8
-type SmallOffice = Int where 1 <= it <= 12
+type QuickJob = u32 where it <= 8
 
 // A run is over within 125 ticks, so this many faults all but surely show every start and length.
 test "random faults begin in any tick of a healthy run, and last up to as long" (
-  maps: TinyJob,
+  maps: QuickJob,
   computers: SmallOffice,
   seed: Int,
 ) with scenarios {
