@@ -4,16 +4,16 @@ import ./faults { Crash, Span }
 import ./helpers { SmallOffice }
 import ./notation { read_number }
 
-fn with_tool(scene: fn()) { scenarios.run(main, autostart: false, scene) }
+pub fn with_tool(scene: fn()) { scenarios.run(main, autostart: false, scene) }
 
 // Returns the cells of a strategy's row.
-fn row_of(result: CommandResult, strategy: Str) -> List<Text> {
+pub fn row_of(result: CommandResult, strategy: Str) -> List<Text> {
   line = result.stdout.lines().first_where(line => line.starts_with("{strategy} ")) else return []
   line.words().map(word => "{word}")
 }
 
 // Returns the options that the heading lists, such as "--crash 1@80".
-fn options_in_heading(result: CommandResult) -> List<Text> {
+pub fn options_in_heading(result: CommandResult) -> List<Text> {
   result.stdout.lines().filter(line => line.starts_with("  --")).map(line => "{line.trim()}")
 }
 
@@ -373,37 +373,6 @@ test "with no maps, every computer stops in tick 0" with scenarios {
   })
 }
 
-test "a fault or a drive can't name a computer that isn't there" with scenarios {
-  with_tool(() => {
-    expect run_command(each("--crash 8@1", "--split 0/8@1", "--drive 8")) == CommandResult {
-      exit_code: 2,
-      stderr: "mapdesk: there's no computer 8: they go from 0 to 7 (see --help)\n",
-    }
-  })
-}
-
-test "a bad value is refused by its option's name" with scenarios {
-  option = each(
-    "--maps -1",
-    "--maps 72057594037927936",
-    "--computers 0",
-    "--computers 72057594037927936",
-    "--random-splits 72057594037927936",
-    "--drive -1",
-    "--drive all",
-    "--delay 0",
-    "--loss 101",
-    "--crash 1@9-5",
-    "--split 1",
-    "--strategy best",
-  )
-  with_tool(() => {
-    result = run_command(option)
-    expect result.exit_code == 2 and result.stdout == ""
-    expect result.stderr.starts_with("mapdesk: {option.cut(' ').0}")
-  })
-}
-
 test "--trace tells the story behind a row" with scenarios {
   scenario = "--maps 4 --computers 2 --split all@0-22 --crash 1@27-29"
   with_tool(() => {
@@ -659,18 +628,6 @@ test "the whole report, when a drive meets late reports, losses, crashes and a s
   })
 }
 
-test "with a drive, any split that never ends is refused" with scenarios {
-  split = each("6,7@40", "all@0", "0,1,2,3,4,5,6,7@9000")
-  with_tool(() => {
-    expect run_command("--drive 0 --split 1@0-9 --split {split}") == CommandResult {
-      exit_code: 2,
-      stderr: "mapdesk: --split {split} never ends, so a computer might wait forever for the drive (see --help)\n",
-    }
-
-    expect run_command("--maps 9 --split {split}").exit_code == 0
-  })
-}
-
 test "a drive can be used with random faults, and its line in the heading repeats the run"
     with scenarios {
   with_tool(() => {
@@ -904,32 +861,6 @@ test "the maps that don't fit in an even share are dealt to the others, last fir
 
         """,
     }
-  })
-}
-
-test "a bad assignment is refused, with the reason" with scenarios {
-  misfit = "--assign must be a computer and maps of the job, like 2:10,11,40, and not"
-  (options, message) = each(
-    ("--assign 8:1", "there's no computer 8: they go from 0 to 7"),
-    ("--assign 2:10,300", "there's no map 300: the job has 300, numbered from 0"),
-    ("--maps 0 --assign 0:0", "there's no map 0: the job has 0, numbered from 0"),
-    ("--assign 2:10,11 --assign 5:11", "map 11 is assigned twice"),
-    ("--assign 2:10,11 --assign 2:10", "map 10 is assigned twice"),
-    ("--assign 2:7,07", "map 7 is assigned twice"),
-    ("--assign 2:99999999999999999999", "{misfit} 2:99999999999999999999"),
-    ("--assign 1:0 --assign 2:", "{misfit} 2:"),
-  )
-  with_tool(() => {
-    expect run_command(options)
-      == CommandResult { exit_code: 2, stderr: "mapdesk: {message} (see --help)\n" }
-  })
-}
-
-// The healthy run of so many maps would take hours.
-test "a bad option is refused before the healthy run that random faults need" with scenarios {
-  with_tool(() => {
-    result = run_command("--maps 1000000 --random-crashes 1 --assign 2:1,4x")
-    expect result.exit_code == 2 and result.stdout == "" and result.stderr.contains("4x")
   })
 }
 
@@ -1248,17 +1179,5 @@ test "the strategies and the other options don't change the random faults" with 
     expect plain.size == 5
     listed = options_in_heading(run_command("{job} {other}"))
     expect plain.all(option => listed.has(option))
-  })
-}
-
-// Of these lists, the longest is far past the 1,000 bytes at which a message may cut its text off.
-test "a refusal shows the bad map, whatever is wrong with it and wherever it comes" with scenarios {
-  bad = each("77777", "99999999999999999999", "9".repeat(1200), "-1", "4x")
-  size = each(0, 270, 275, 276, 277, 278, 3000)
-  var words = List.filled_by(size, map => "{map}")
-  words.insert(each(0, size / 2, size), bad)
-  with_tool(() => {
-    result = run_command("--maps 3000 --assign 2:{words.join(",")}")
-    expect result.exit_code == 2 and result.stdout == "" and result.stderr.contains(bad)
   })
 }
