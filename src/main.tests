@@ -1,4 +1,5 @@
-// These tests run the real main on a simulated machine.
+// These tests run the real main on a simulated machine. So do those in end_to_end/, which has a
+// file for each further subject, and shares the helpers here.
 import server/scenarios { CommandResult, run_command }
 
 pub fn with_tool(scene: fn()) { scenarios.run(main, autostart: false, scene) }
@@ -13,6 +14,8 @@ pub fn row_of(result: CommandResult, strategy: Str) -> List<Text> {
 pub fn options_in_heading(result: CommandResult) -> List<Text> {
   result.stdout.lines().filter(line => line.starts_with("  --")).map(line => "{line.trim()}")
 }
+
+// The report.
 
 test "the whole report, for two computers that are apart for a while" with scenarios {
   with_tool(() => {
@@ -31,74 +34,6 @@ test "the whole report, for two computers that are apart for a while" with scena
 
         """,
     }
-  })
-}
-
-test "--strategy picks rows, and doesn't change them" with scenarios {
-  with_tool(() => {
-    scenario = "--maps 40 --split 0,1@0-90 --delay 3 --loss 20"
-    one = run_command("{scenario} --strategy shuffled")
-    expect row_of(one, "same") == [] and row_of(one, "shuffled").has("40/40")
-    expect row_of(one, "shuffled") == row_of(run_command(scenario), "shuffled")
-  })
-}
-
-test "a job that nobody is left to finish exits with 1" with scenarios {
-  with_tool(() => {
-    result = run_command("--maps 5 --computers 1 --crash 0@8")
-    expect result.exit_code == 1
-    expect row_of(result, "same") == ["same", "0/5", "0", "0", "-", "3", "never", "0/1"]
-  })
-}
-
-test "it exits with 1 if even one of the strategies that ran is left unfinished" with scenarios {
-  with_tool(() => {
-    scenario = "--maps 20 --computers 2 --split all@0-60 --crash 0@120 --crash 1@120"
-    result = run_command(scenario)
-    expect result.exit_code == 1
-    expect row_of(result, "same") == ["same", "17/20", "6", "56", "35.7%", "17", "never", "0/2"]
-    expect row_of(result, "grid") == ["grid", "20/20", "0", "0", "0.0%", "0", "111", "2/2"]
-    expect run_command("{scenario} --strategy grid --strategy opposite").exit_code == 0
-  })
-}
-
-test "a strategy that's named counts toward the exit code, wherever its row is" with scenarios {
-  scenario = "--maps 20 --computers 2 --split all@0-60 --crash 0@112 --crash 1@112"
-  with_tool(() => {
-    result = run_command("{scenario} --strategy opposite --strategy shuffled --strategy grid")
-    expect result.exit_code == 1
-    expect Strategy.all.map(strategy => row_of(result, strategy.name).get(1) else "no row")
-      == ["no row", "20/20", "no row", "19/20", "20/20"]
-  })
-}
-
-test "each strategy has one row, in the usual order, however it's asked for" with scenarios {
-  scenario = "--maps 20 --computers 2 --crash 0@112 --crash 1@112 --split all@0-60"
-  strategies = "--strategy grid --strategy shuffled --strategy grid"
-  with_tool(() => {
-    expect run_command("{scenario} {strategies}") == CommandResult {
-      exit_code: 1,
-      stdout: """
-        20 maps, 2 computers, seed 1, delay up to 1, loss 0%
-          --crash 0@112
-          --crash 1@112
-          --split all@0-60
-
-        strategy  finished  duplicates  duplicated ticks  overhead  lost ticks  done at  stopped
-        shuffled     19/20           2                14      7.4%           3    never      0/2
-        grid         20/20           0                 0      0.0%           0      111      1/2
-
-        """,
-    }
-  })
-}
-
-// Each gets through about 215 of the 300 maps, of which two random orders would share about 155.
-test "on a grid, two computers that are long apart don't repeat nearly all of each other's work"
-    with scenarios {
-  with_tool(() => {
-    row = row_of(run_command("--computers 2 --split all@0-2200 --strategy grid"), "grid")
-    expect row[2].to_int() is some(duplicates) and duplicates <= 170
   })
 }
 
@@ -149,39 +84,6 @@ test "a computer that comes back ages later learns that the job is done" with sc
   })
 }
 
-test "--seed decides the shuffled orders" with scenarios {
-  with_tool(() => {
-    result = run_command("--maps 20 --computers 2 --split all@0-60 --seed 2 --strategy shuffled")
-    expect row_of(result, "shuffled") == ["shuffled", "20/20", "3", "17", "8.3%", "0", "119", "2/2"]
-  })
-}
-
-test "an empty list is done at once" with scenarios {
-  with_tool(() => {
-    result = run_command("--maps 0")
-    expect result.exit_code == 0
-    expect row_of(result, "same") == ["same", "0/0", "0", "0", "-", "0", "0", "8/8"]
-  })
-}
-
-test "with no maps, every computer stops in tick 0" with scenarios {
-  scenario = "--maps 0 --computers 2 --strategy grid --trace"
-  with_tool(() => {
-    expect run_command(scenario) == CommandResult {
-      stdout: """
-        0 maps, 2 computers, seed 1, delay up to 1, loss 0%
-
-        grid 0: computer 0 stops
-        grid 0: computer 1 stops
-
-        strategy  finished  duplicates  duplicated ticks  overhead  lost ticks  done at  stopped
-        grid           0/0           0                 0         -           0        0      2/2
-
-        """,
-    }
-  })
-}
-
 test "--trace tells the story behind a row" with scenarios {
   scenario = "--maps 4 --computers 2 --split all@0-22 --crash 1@27-29"
   with_tool(() => {
@@ -221,8 +123,113 @@ test "--trace tells the story behind a row" with scenarios {
   })
 }
 
+test "an empty list is done at once" with scenarios {
+  with_tool(() => {
+    result = run_command("--maps 0")
+    expect result.exit_code == 0
+    expect row_of(result, "same") == ["same", "0/0", "0", "0", "-", "0", "0", "8/8"]
+  })
+}
+
+test "with no maps, every computer stops in tick 0" with scenarios {
+  scenario = "--maps 0 --computers 2 --strategy grid --trace"
+  with_tool(() => {
+    expect run_command(scenario) == CommandResult {
+      stdout: """
+        0 maps, 2 computers, seed 1, delay up to 1, loss 0%
+
+        grid 0: computer 0 stops
+        grid 0: computer 1 stops
+
+        strategy  finished  duplicates  duplicated ticks  overhead  lost ticks  done at  stopped
+        grid           0/0           0                 0         -           0        0      2/2
+
+        """,
+    }
+  })
+}
+
 test "--help lists --assign" with scenarios {
   with_tool(() => {
     expect run_command("--help").stdout.contains("\n  --assign WHO:MAPS ")
+  })
+}
+
+// Strategies.
+
+test "--strategy picks rows, and doesn't change them" with scenarios {
+  with_tool(() => {
+    scenario = "--maps 40 --split 0,1@0-90 --delay 3 --loss 20"
+    one = run_command("{scenario} --strategy shuffled")
+    expect row_of(one, "same") == [] and row_of(one, "shuffled").has("40/40")
+    expect row_of(one, "shuffled") == row_of(run_command(scenario), "shuffled")
+  })
+}
+
+test "each strategy has one row, in the usual order, however it's asked for" with scenarios {
+  scenario = "--maps 20 --computers 2 --crash 0@112 --crash 1@112 --split all@0-60"
+  strategies = "--strategy grid --strategy shuffled --strategy grid"
+  with_tool(() => {
+    expect run_command("{scenario} {strategies}") == CommandResult {
+      exit_code: 1,
+      stdout: """
+        20 maps, 2 computers, seed 1, delay up to 1, loss 0%
+          --crash 0@112
+          --crash 1@112
+          --split all@0-60
+
+        strategy  finished  duplicates  duplicated ticks  overhead  lost ticks  done at  stopped
+        shuffled     19/20           2                14      7.4%           3    never      0/2
+        grid         20/20           0                 0      0.0%           0      111      1/2
+
+        """,
+    }
+  })
+}
+
+test "--seed decides the shuffled orders" with scenarios {
+  with_tool(() => {
+    result = run_command("--maps 20 --computers 2 --split all@0-60 --seed 2 --strategy shuffled")
+    expect row_of(result, "shuffled") == ["shuffled", "20/20", "3", "17", "8.3%", "0", "119", "2/2"]
+  })
+}
+
+// Each gets through about 215 of the 300 maps, of which two random orders would share about 155.
+test "on a grid, two computers that are long apart don't repeat nearly all of each other's work"
+    with scenarios {
+  with_tool(() => {
+    row = row_of(run_command("--computers 2 --split all@0-2200 --strategy grid"), "grid")
+    expect row[2].to_int() is some(duplicates) and duplicates <= 170
+  })
+}
+
+// The exit code.
+
+test "a job that nobody is left to finish exits with 1" with scenarios {
+  with_tool(() => {
+    result = run_command("--maps 5 --computers 1 --crash 0@8")
+    expect result.exit_code == 1
+    expect row_of(result, "same") == ["same", "0/5", "0", "0", "-", "3", "never", "0/1"]
+  })
+}
+
+test "it exits with 1 if even one of the strategies that ran is left unfinished" with scenarios {
+  with_tool(() => {
+    scenario = "--maps 20 --computers 2 --split all@0-60 --crash 0@120 --crash 1@120"
+    result = run_command(scenario)
+    expect result.exit_code == 1
+    expect row_of(result, "same") == ["same", "17/20", "6", "56", "35.7%", "17", "never", "0/2"]
+    expect row_of(result, "grid") == ["grid", "20/20", "0", "0", "0.0%", "0", "111", "2/2"]
+    expect run_command("{scenario} --strategy grid --strategy opposite").exit_code == 0
+  })
+}
+
+test "a strategy that's named counts toward the exit code, wherever its row is" with scenarios {
+  scenario = "--maps 20 --computers 2 --split all@0-60 --crash 0@112 --crash 1@112"
+  with_tool(() => {
+    result = run_command("{scenario} --strategy opposite --strategy shuffled --strategy grid")
+    expect result.exit_code == 1
+    expect Strategy.all.map(strategy => row_of(result, strategy.name).get(1) else "no row")
+      == ["no row", "20/20", "no row", "19/20", "20/20"]
   })
 }
