@@ -182,15 +182,8 @@ all five strategies, on one machine, and yours may differ.
   the wait's reports also pile up in memory.
 
 ## What's proved
-These rules hold for every input, but it isn't proved that a run ends. They also rely on these parts
-of the simulation, which are only tested:
-- which ticks and computers a crash or a split covers;
-- that each computer that's up gets a turn in every tick;
-- that its reports are sent, bear the true tick, and still say what it was rendering and holding
-  when they arrive.
-
-A computer's *news* of a peer is the newest report that it has from that peer. Its *members* and its
-*remaining maps* are defined under "Dividing".
+These rules hold for every input. It isn't proved that a run ends, and the rules rely on the parts
+of the simulation that the next section lists first.
 
 **Stopping**
 - Whatever the faults, no computer stops until every map has really been saved.
@@ -210,25 +203,23 @@ A computer's *news* of a peer is the newest report that it has from that peer. I
 - A run with a drive is refused if a split never ends, or if the drive's computer doesn't exist.
 
 **Late reports**
+- Each report bears the tick in which it's sent.
 - While a computer has news of a peer, that's never replaced by something that the peer said
   earlier. Any other report from the peer becomes the news, however old it is.
 - Late or not, a report gives the computer all its records, keeps the sender among its members, and
   starts the wait for that sender again.
 
 **Going silent**
-- A working computer has no report to send exactly when it has restarted twice or more since it last
-  finished a render. It's only tested that the simulation tells it of each restart and each finished
-  render, and that its peers then go on as if it were dead.
+- A working computer has no report to send exactly when it has counted two restarts or more since it
+  last finished a render.
 - However often it has restarted, a stopped computer answers while it has news of a working peer.
 
 **Dividing**
-- A computer's members are exactly itself and the peers that it has heard lately. It's only tested
-  that "lately" means 5 ticks, and that a computer listens for as long after booting.
+- A computer's members are exactly itself and the peers that it has heard lately.
 - Its remaining maps are exactly those that it has no record of and doesn't hold, less any that its
   news says a peer is rendering or holding.
 - A division gives each remaining map to exactly one member, and shares differ by at most one.
-- All the computers in a run know the same orders, and every order has every map. That a share
-  follows its member's order, and so the strategy, is only tested.
+- All the computers in a run know the same orders, and every order has every map.
 - Peers with the same members and remaining maps divide them identically. Each starts only the first
   map of its own share, so they never start the same map. Peers whose news differs still can.
 - A free computer that has listened after booting starts a map, unless its share is empty. If it has
@@ -236,8 +227,7 @@ A computer's *news* of a peer is the newest report that it has from that peer. I
 
 **Assigning**
 - While one of a computer's remaining maps is assigned to it, it starts only maps that are, and it
-  doesn't wait once it's free and has listened. That it takes them in the order written is only
-  tested.
+  doesn't wait once it's free and has listened.
 - A remaining map that's assigned to a member goes into that member's share, unless even shares
   leave no room for it. So another computer may still render it: see "Assigning maps".
 - Every computer begins the run with exactly the assignments that were read from the options. None
@@ -245,44 +235,59 @@ A computer's *news* of a peer is the newest report that it has from that peer. I
 
 **Simulating and reporting**
 - The scenario has the maps, computers, drive, delay, loss, seed and faults that were read from the
-  options, and the right number of random faults. It's only tested that the options are read
-  correctly, and that valid ones are accepted.
+  options, and the right number of random faults.
 - The faults don't depend on which strategies are asked for.
-- Every strategy is given that same scenario, and the same time for each map. That a render then
-  takes that time, and that each row is run with the strategy that it names, is only tested.
-- Who can reach whom is worked out only when a split begins or ends, and in every tick it's exactly
-  what the splits say. That a split then costs about the same however it's written is only tested,
-  in test/splits.sh.
+- The healthy run is made only for a command that's accepted and asks for random faults.
+- Every strategy is given that same scenario, and the same time for each map.
+- In every tick, who can reach whom is exactly what the splits say, and no tick searches through
+  their groups to find out.
 - Skipping quiet ticks passes over no message, crash or restart, and a tick isn't quiet if a
-  computer is working, even in silence. That the run is otherwise the same is only tested.
+  computer is working, even in silence.
 - The counts of finished maps, duplicates and stopped computers agree with the run's log, which is
-  what `--trace` prints, and so do the totals of useful, duplicated and lost ticks. It's only tested
-  that the log has every render once, with its true length and outcome, including the held maps that
-  are lost with a computer that never restarts.
-- The exit code for a table is 0 if every row finished every map, and otherwise 1. That it's worked
-  out from all the printed rows is only tested.
+  what `--trace` prints, and so do the totals of useful, duplicated and lost ticks.
+- The exit code for a table is 0 if every row finished every map, and otherwise 1.
 
 ## What's only tested
-Besides the parts named above:
+**What the proofs rely on**
+- A crash or a split covers the ticks and the computers that it names.
+- Each computer that's up gets a turn in every tick, and is told of each restart and each finished
+  render.
+- Its reports are sent, and still say what it was rendering and holding when they arrive.
+- The options are read correctly, and valid ones are accepted.
+
+**Whole runs**
 - Every survivor stops, so the job is finished if one computer stays alive. src/office.tests tries
   this on generated crashes, splits, delays and losses, with and without a drive and assignments. It
-  audits each start, drop and stop against the records that were delivered, and compares each run
-  with one that plays every tick.
-- From its second crash on, a computer that never stays up long enough to finish a render delays no
-  map more than a dead one would. This is tried without a drive.
+  audits each start, drop and stop against the records that were delivered.
+- A run that skips its quiet ticks is the same as one that plays them all.
+- A run has the same log as a slow, plain version of the rules, and the totals match that version's
+  own count of the effort, with and without a drive and assignments. It's in src/model.tests, and
+  shares only the strategies' orders.
 - With no faults, no loss and a delay of 1, nothing is duplicated, whatever is assigned.
 - With no splits, a drive changes nothing in a run.
-- A whole run has the same log as a slow, plain version of the rules, and the totals match that
-  version's own count of the effort, with and without a drive and assignments. It's in
-  src/model.tests, and shares only the strategies' orders.
+- A silent computer's peers go on as if it were dead. So from its second crash on, a computer that
+  never stays up long enough to finish a render delays no map more than a dead one would. This is
+  tried without a drive.
+
+**Dividing and assigning**
+- A peer counts as heard lately for 5 ticks, and a computer listens for as long after booting.
 - The orders are the ones described above. On the grid, every pair's overlap is checked after every
   map, for up to 1,000 maps and 60 computers.
-- Which maps move, and to whom, when shares are evened out, and that assignments and silence change
-  no answer of a run that has neither.
-- The network's delays and losses, the notation for faults, the spread of random ones, and that they
-  depend only on the maps, computers and seed.
-- The printing, "overhead" and "done at", exit codes 2 and 3, and that a command always prints the
-  same report.
+- A share follows its member's order, and so the strategy.
+- A computer takes its assigned maps in the order written.
+- When shares are evened out, the maps move as NOTES.md says.
+
+**Simulating and reporting**
+- A render takes its map's time, and the network delays and loses reports as it's asked to.
+- Random faults are spread as described above, and depend only on the maps, computers and seed.
+- A split costs about the same however it's written, which test/splits.sh times.
+- The log has every render once, with its true length and outcome, including the held maps that are
+  lost with a computer that never restarts.
+- Each row is run with the strategy that it names, and the exit code is worked out from all the
+  printed rows.
+- The report is printed as shown, with the right "overhead" and "done at", and a command always
+  prints the same one.
+- A bad option exits with 2, and a report that can't be written with 3.
 
 ## What's checked at run time
 Indexes and arithmetic that the compiler couldn't prove safe are checked as the program runs. So are
