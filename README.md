@@ -9,8 +9,8 @@ splits happen, and it shows which way of ordering the work wastes the least.
 
 ## Running it
 Time is counted in *ticks*, which are the steps of the simulation. A map takes 5 to 15 ticks to
-render, as the seed decides, and takes as long on every computer. Maps, computers and ticks are all
-numbered from 0.
+render, and takes as long on every computer. `--seed` decides how long, and all else that's left to
+chance. Maps, computers and ticks are all numbered from 0.
 
 A *strategy* gives each computer its own order for working through the maps. Computers that can't
 hear each other repeat less work if their orders differ. There are five strategies:
@@ -40,7 +40,7 @@ computer 2 dies at tick 100, and computer 5 is down from tick 50 to tick 300.
     shuffled    300/300          47               502     16.4%          21      559      7/8
     grid        300/300          61               613     20.0%          23      563      7/8
 
-Every strategy finished the job, but `same` rendered 129 maps a second time, and `staggered` only 9.
+Every strategy finished the job, but `same` made 129 duplicate renders, and `staggered` only 9.
 
 | Column | What it shows |
 |-|-|
@@ -68,7 +68,7 @@ that's written `@40` never ends.
   be finished.
 - `--split 0,1/2,3@10-200` cuts two groups off from each other. The computers that it doesn't name
   form one more group, and `all@10-200` leaves every computer alone. Splits that overlap all apply.
-- `--random-crashes N` and `--random-splits N` have the seed make up faults. The report's heading
+- `--random-crashes N` and `--random-splits N` have the seed make up faults. The output's heading
   lists them, so that you can repeat them.
 
 Random faults are spread over a *healthy run*. Let H be the "done at" of `same` with the given maps,
